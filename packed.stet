@@ -59,11 +59,31 @@ pub inline fn Packed.set(edit self, index: Int, value: Size) {
   }
 }
 
+// Moves the later numbers up a word at a time, which is several times as fast as one by one.
+pub fn Packed.insert(edit self, index: Int, value: Size) {
+  require 0 <= index <= @size < max_count
+
+  word_count = words_for(@size + 1, @width)
+  @words.reserve_exact(word_count - @words.size)
+  @words.grow_to(word_count, 0)
+  @size += 1
+  shift_up(edit @words[index * @width / 64..], index * @width % 64, @width)
+  @set(index, value)
+}
+
+pub fn Packed.remove(edit self, index: Int) {
+  require 0 <= index < @size
+
+  shift_down(edit @words[index * @width / 64..], index * @width % 64, @width)
+  @size -= 1
+  @words.truncate(words_for(@size, @width))
+}
+
 pub fn Packed.memory_bytes(self) -> Int { @words.size * 8 }
 
 fn words_for(size: Count, width: Width) -> Size { size * width / 64 + 2 }
 
-inline fn low_mask(width: Width) -> u64 { (u64(1) << width) - 1 }
+inline fn low_mask(bits: Offset) -> u64 { (u64(1) << bits) - 1 }
 
 // Here and below, a shift by 64 - offset is made in two parts, since the offset may be 0.
 inline fn join(low: u64, high: u64, offset: Offset, width: Width) -> u64 {
@@ -89,4 +109,29 @@ inline fn write_bits(edit words: [u64], start: Size, width: Width, value: u64) {
   words[word + 1] ^= (change >> 1) >> (63 - offset)
   prove bits_at(words, start, width) == (bits_at(old words, start, width) ^ change)
   proof flips_back(bits_at(old words, start, width), value)
+}
+
+// Moves all but the lowest `kept` bits up by `width`, over the top ones.
+fn shift_up(edit words: [u64], kept: Offset, width: Width) {
+  require words.size > 0
+
+  first = words[0]
+  for i in reverse 1..words.size {
+    words[i] = (words[i] <<% width) | ((words[i - 1] >> 1) >> (63 - width))
+  }
+
+  words[0] = (first & low_mask(kept)) | ((first <<% width) & ~low_mask(kept))
+}
+
+// Drops the `width` bits that follow the lowest `kept`, and moves the rest down.
+fn shift_down(edit words: [u64], kept: Offset, width: Width) {
+  require words.size > 0
+
+  first = words[0]
+  for i in 1..words.size {
+    words[i - 1] = (words[i - 1] >> width) | ((words[i] <<% 1) <<% (63 - width))
+  }
+
+  words[words.size - 1] >>= width
+  words[0] = (first & low_mask(kept)) | (words[0] & ~low_mask(kept))
 }

@@ -1,3 +1,5 @@
+import random
+
 test width_below {
   0         => 0
   1         => 0
@@ -34,3 +36,25 @@ test "a 0 can be written among numbers that have every bit set" {
 }
 
 expect Packed.zeros(6400, 13).memory_bytes() == 6400 * 13 / 8 + 16
+
+test "inserts and removals agree with a plain list, at every width" (seed: u8) {
+  width = each(0..=48)
+  var rng = random.new(seed), numbers = Packed.zeros(0, width), model = List<Size>()
+
+  // It mostly grows, and then shrinks to nothing.
+  for step in 0..200 {
+    if step < 90 and rng.below(4) > 0 {
+      (index, value) = (rng.below(model.size + 1), Size(rng.below(1 << width)))
+      numbers.insert(index, value)
+      model.insert(index, value)
+    } else if not model.is_empty() {
+      index = rng.below(model.size)
+      numbers.remove(index)
+      model.remove(index)
+    }
+
+    expect numbers.list() == model
+  }
+
+  expect numbers.memory_bytes() == 16
+}
