@@ -5,9 +5,15 @@ pub module
 
 import bitset { BitSet }
 import ./packed { Packed }
+import ./shortcuts { Shortcuts }
 
 // A number of items, which can be as many as a list can hold.
 pub type Count = packed.Count
+
+// The most steps that a backward lookup may take. A smaller spacing needs more shortcuts.
+pub type Spacing = shortcuts.Spacing
+
+pub const default_spacing: Spacing = 16
 
 // Why some input was refused. Each case holds the position that's at fault.
 pub type NotAPermutation = repeated(Size) | missing(Size)
@@ -22,13 +28,15 @@ NotAPermutation is Shown {
 }
 
 // An item is known by the position that it starts at, and goes to its destination.
-pub type Permutation { destinations: Packed }
+pub type Permutation { destinations: Packed, shortcuts: Shortcuts }
   claim is_one_to_one(@destinations)
 
 // Item i goes to destinations[i]. Each position below the list's size has to appear exactly once.
-pub fn Permutation.from_list(destinations: [Int]) -> Permutation fails NotAPermutation {
+pub fn Permutation.from_list(destinations: [Int], spacing: Spacing = default_spacing) -> Permutation
+    fails NotAPermutation {
   claim if succeeds {
     result.size() == destinations.size
+      and result.spacing() == spacing
       and every item, position in destinations { result.forward(item) == position }
   }
 
@@ -43,15 +51,20 @@ pub fn Permutation.from_list(destinations: [Int]) -> Permutation fails NotAPermu
     }
   }
 
-  Permutation.from_fn(destinations.size, item => destinations[item])
+  Permutation.from_fn(destinations.size, item => destinations[item], spacing)
 }
 
 // Like from_list, for a mapping that's too large to hold unpacked. It asks for each item's
 // destination once, in order.
-pub fn Permutation.from_fn<E>(size: Count, destination_of: fn(Int) -> Int fails E) -> Permutation
-    fails NotAPermutation | E {
+pub fn Permutation.from_fn<E>(
+  size: Count,
+  destination_of: fn(Int) -> Int fails E,
+  spacing: Spacing = default_spacing,
+) -> Permutation fails NotAPermutation | E {
   claim if succeeds {
-    result.size() == size and every item in 0..size { result.forward(item) == destination_of(item) }
+    result.size() == size
+      and result.spacing() == spacing
+      and every item in 0..size { result.forward(item) == destination_of(item) }
   }
 
   claim if fails NotAPermutation.missing(position) {
@@ -112,10 +125,22 @@ pub fn Permutation.from_fn<E>(size: Count, destination_of: fn(Int) -> Int fails 
     fail NotAPermutation.missing(absent)
   }
 
-  Permutation { destinations }
+  with_shortcuts(destinations, spacing)
+}
+
+// The permutation that leaves every item where it is.
+pub fn Permutation.identity(size: Count, spacing: Spacing = default_spacing) -> Permutation {
+  claim result.size() == size and result.spacing() == spacing
+  claim every item in 0..size { result.forward(item) == item }
+
+  var destinations = Packed.zeros(size, packed.width_below(size))
+  for item in 0..size { destinations.set(item, item) }
+  with_shortcuts(destinations, spacing)
 }
 
 pub fn Permutation.size(self) -> Count { @destinations.size }
+
+pub fn Permutation.spacing(self) -> Spacing { @shortcuts.spacing }
 
 // Where an item went.
 pub fn Permutation.forward(self, item: Int) -> Size {
@@ -124,11 +149,43 @@ pub fn Permutation.forward(self, item: Int) -> Size {
   @destinations.get(item)
 }
 
+// Which item came to a position.
+pub fn Permutation.backward(self, position: Int) -> Size {
+  require 0 <= position < @size()
+  claim result < @size() and @forward(result) == position
+
+  @shortcuts.look_back(@destinations, position).item
+}
+
+// How many times `backward` follows the mapping for this position. It also takes at most one
+// shortcut.
+pub fn Permutation.backward_steps(self, position: Int) -> Size {
+  require 0 <= position < @size()
+  claim result <= @spacing()
+
+  @shortcuts.look_back(@destinations, position).steps
+}
+
+pub fn Permutation.shortcut_count(self) -> Size { @shortcuts.count() }
+
+// The size of the mapping and its shortcuts, apart from the allocator's overhead and spare room.
+pub fn Permutation.memory_bytes(self) -> Int {
+  @destinations.memory_bytes() + @shortcuts.memory_bytes()
+}
+
 // The list that from_list would take. It has 64 bits for each item.
 pub fn Permutation.to_list(self) -> List<Int> {
   claim result.size == @size() and every item, position in result { position == @forward(item) }
 
   List<Int>.filled_by(@size(), item => @forward(item))
+}
+
+fn with_shortcuts(take destinations: Packed, spacing: Spacing) -> Permutation {
+  proved require is_one_to_one(destinations)
+  claim identical(result.destinations, old destinations) and result.spacing() == spacing
+
+  laid = Shortcuts.new(destinations, spacing)
+  Permutation { destinations, shortcuts: laid }
 }
 
 fn lowest_absent(set: BitSet) -> Size {

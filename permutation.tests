@@ -1,3 +1,6 @@
+import random
+import ./model { all_orders, counting, cycles_of, rotation, shuffled }
+
 test "a list is accepted as it was given" {
   list: List<Int> = each([], [0], [1, 0], [2, 0, 1, 4, 3])
   order = Permutation.from_list(list)
@@ -55,4 +58,70 @@ test "from_fn passes on its source's failure" {
   } else {
     fail ReadFailed {}
   }) fails ReadFailed {}
+}
+
+// Both lookups agree with the list, and none takes more steps than the spacing.
+fn expect_lookups(order: Permutation, list: [Int], spacing: Int) {
+  expect order.size() == list.size and order.spacing() == spacing
+  for item, position in list {
+    expect order.forward(item) == position and order.backward(position) == item
+    expect order.backward_steps(position) <= spacing
+  }
+}
+
+// A new permutation has no more shortcuts than its step limit needs.
+fn expect_fresh(order: Permutation, list: [Int], spacing: Int) {
+  expect_lookups(order, list, spacing)
+  expect order.shortcut_count() == cycles_of(list)
+    .filter(cycle => cycle.size >= spacing)
+    .sum(cycle => cycle.size.ceil_div(spacing))
+}
+
+test "every small permutation can be looked up both ways, at every spacing" {
+  size = each(0..=6)
+  for list in all_orders(size) {
+    for spacing in 1..=size + 1 {
+      expect_fresh(Permutation.from_list(list, spacing), list, spacing)
+    }
+  }
+}
+
+test "so can one cycle, whatever is left over after its last full gap" {
+  spacing = each(1..=17)
+  for size in 0..=4 * spacing {
+    expect_fresh(Permutation.from_list(rotation(size), spacing), rotation(size), spacing)
+  }
+}
+
+test "so can a shuffle that has several blocks of shortcuts" {
+  spacing = each(1, 2, 16, 101)
+  var rng = random.new(1)
+  list = shuffled(4097, edit rng)
+  expect_fresh(Permutation.from_list(list, spacing), list, spacing)
+}
+
+test "a cycle gets its first shortcut when it's as long as the spacing" {
+  expect Permutation.from_list(rotation(15)).shortcut_count() == 0
+  expect Permutation.from_list(rotation(16)).shortcut_count() == 1
+  expect Permutation.from_list(rotation(17)).shortcut_count() == 2
+}
+
+test "a lookup walks one gap, or the whole of a short cycle" {
+  expect Permutation.from_list(rotation(40), 8).backward_steps(each(0..40)) == 8
+  expect Permutation.from_list(rotation(5), 8).backward_steps(3) == 5
+}
+
+test "the largest spacing means no shortcuts" {
+  expect_fresh(Permutation.from_list(rotation(50), 1 << 56), rotation(50), 1 << 56)
+}
+
+test "the identity leaves each item where it is" {
+  size = each(0, 1, 2, 100)
+  expect_fresh(Permutation.identity(size), counting(size), 16)
+  expect_fresh(Permutation.identity(size, 1), counting(size), 1)
+}
+
+test "the backward direction adds less than a fifth to the packed mapping" {
+  size = 1 << 14
+  expect Permutation.from_list(rotation(size)).memory_bytes() < size * 14 / 8 * 6 / 5
 }
