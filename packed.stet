@@ -59,6 +59,23 @@ pub inline fn Packed.set(edit self, index: Int, value: Size) {
   }
 }
 
+pub fn Packed.swap(edit self, a: Int, b: Int) {
+  claim @is_swap_of(old self, a, b)
+
+  (at_a, at_b) = (@get(a), @get(b))
+  @set(a, at_b)
+  @set(b, at_a)
+}
+
+pub spec fn Packed.is_swap_of(self, before: Packed, a: Int, b: Int) -> Bool {
+  @size == before.size
+    and 0 <= a < @size
+    and 0 <= b < @size
+    and @at(a) == before.at(b)
+    and @at(b) == before.at(a)
+    and every other in 0..@size { other == a or other == b or @at(other) == before.at(other) }
+}
+
 // Moves the later numbers up a word at a time, which is several times as fast as one by one.
 pub fn Packed.insert(edit self, index: Int, value: Size) {
   require 0 <= index <= @size < max_count

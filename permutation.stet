@@ -166,6 +166,18 @@ pub fn Permutation.backward_steps(self, position: Int) -> Size {
   @shortcuts.look_back(@destinations, position).steps
 }
 
+// Sends each of two items where the other one went.
+pub fn Permutation.swap(edit self, a: Int, b: Int) {
+  require 0 <= a < @size(), 0 <= b < @size()
+  claim @size() == (old self).size() and @spacing() == (old self).spacing()
+  claim @forward(a) == (old self).forward(b) and @forward(b) == (old self).forward(a)
+  claim every item in 0..@size() {
+    item == a or item == b or @forward(item) == (old self).forward(item)
+  }
+
+  if a != b { @shortcuts.swap_entries(edit @destinations, a, b) }
+}
+
 pub fn Permutation.shortcut_count(self) -> Size { @shortcuts.count() }
 
 // The size of the mapping and its shortcuts, apart from the allocator's overhead and spare room.

@@ -125,3 +125,63 @@ test "the backward direction adds less than a fifth to the packed mapping" {
   size = 1 << 14
   expect Permutation.from_list(rotation(size)).memory_bytes() < size * 14 / 8 * 6 / 5
 }
+
+// Everything that swaps have to keep true, seen from outside.
+fn expect_sound(order: Permutation, list: [Int], spacing: Int) {
+  expect_lookups(order, list, spacing)
+  on_long_cycles = cycles_of(list).filter(cycle => cycle.size >= spacing).sum(cycle => cycle.size)
+  expect order.shortcut_count() * spacing <= 2 * on_long_cycles
+}
+
+test "swaps join short cycles into one that has shortcuts, and split it back to none" {
+  var order = Permutation.from_list([1, 2, 0, 4, 5, 3], 4)
+  expect order.shortcut_count() == 0
+  order.swap(2, 5)
+  expect_fresh(order, [1, 2, 3, 4, 5, 0], 4)
+  order.swap(5, 2)
+  expect_fresh(order, [1, 2, 0, 4, 5, 3], 4)
+}
+
+test "swapping an item with itself changes nothing" {
+  var order = Permutation.from_list(rotation(9), 2)
+  order.swap(4, 4)
+  expect_fresh(order, rotation(9), 2)
+}
+
+test "swaps agree with a plain list" (swaps: List<(u8, u8)>, seed: u8) {
+  spacing = each(1, 2, 3, 4, 7, 16)
+  var rng = random.new(seed)
+  var list = shuffled(1 + Int(seed) % 60, edit rng)
+  var order = Permutation.from_list(list, spacing)
+  for (first, second) in swaps {
+    (a, b) = (Int(first) % list.size, Int(second) % list.size)
+    order.swap(a, b)
+    list.swap(a, b)
+    expect_sound(order, list, spacing)
+  }
+}
+
+test "a cycle that's built and taken apart one item at a time stays within both limits" {
+  spacing = each(2, 5, 16)
+  var order = Permutation.identity(80, spacing), list = counting(80)
+  for item in counting(80) + counting(80).reversed() {
+    order.swap(0, item)
+    list.swap(0, item)
+    expect_sound(order, list, spacing)
+  }
+
+  expect order.shortcut_count() == 0
+}
+
+test "shortcuts don't pile up over many swaps" {
+  var rng = random.new(2)
+  var list = shuffled(5000, edit rng)
+  var order = Permutation.from_list(list)
+  for _ in 0..20_000 {
+    (a, b) = (rng.below(list.size), rng.below(list.size))
+    order.swap(a, b)
+    list.swap(a, b)
+  }
+
+  expect_sound(order, list, 16)
+}

@@ -51,11 +51,51 @@ pub fn Shortcuts.look_back(self, next: Packed, position: Size) -> Lookup {
   panic("no gap between shortcuts is longer than the spacing")
 }
 
+// Swaps two entries of the mapping, which splits a cycle or joins two. That cuts only the gaps
+// that the entries are in, so only those are laid again, however long the cycles are.
+pub fn Shortcuts.swap_entries(edit self, edit next: Packed, a: Size, b: Size) {
+  claim @spacing == old @spacing and next.is_swap_of(old next, a, b)
+
+  gap_starts = [@gap_start(next, a), @gap_start(next, b)]
+  next.swap(a, b)
+
+  // Laying the first gap may take in the second, and remove its shortcut.
+  for gap_start in gap_starts {
+    if gap_start is some(start) and @previous.has(start) {
+      @lay(next, start, _ => {})
+    }
+  }
+
+  // A cycle may have been cut from the middle of a gap, or made from two that had no shortcuts.
+  for position in [a, b] {
+    if @shortcut_after(next, position) is none {
+      @lay(next, position, _ => {})
+    }
+  }
+}
+
 pub fn Shortcuts.count(self) -> Size { @previous.count() }
 
 pub fn Shortcuts.memory_bytes(self) -> Int { @previous.memory_bytes() }
 
-// Lays shortcuts around the cycle that has `start`, and calls `visit` with each of its positions.
+// The last shortcut at or before a position, or none if its cycle has none.
+fn Shortcuts.gap_start(self, next: Packed, position: Size) -> Size? {
+  @previous.get(try @shortcut_after(next, position))
+}
+
+// The first shortcut that the mapping leads to from a position, or none if its cycle has none.
+fn Shortcuts.shortcut_after(self, next: Packed, position: Size) -> Size? {
+  var at = position
+  loop {
+    at = next.get(at)
+    if @previous.has(at) { return at }
+    if at == position { return none }
+  }
+}
+
+// Lays shortcuts from `start` up to the next one that's far enough away to keep, or else all the
+// way around. `start` has to be a shortcut, unless its cycle has none. It calls `visit` with each
+// position that it walks to.
 fn Shortcuts.lay(edit self, next: Packed, start: Size, visit: fn(Size)) {
   claim @spacing == old @spacing
 
@@ -65,14 +105,21 @@ fn Shortcuts.lay(edit self, next: Packed, start: Size, visit: fn(Size)) {
     visit(at)
     gap += 1
     if at == start { break }
-    if gap == @spacing {
+    if @previous.has(at) {
+      if last != start or gap >= @min_gap() { break }
+      @previous.remove(at)
+    } else if gap == @spacing {
       @previous.put(at, last)
       (last, gap) = (at, 0)
     }
   }
 
-  is_short_cycle = last == start and gap < @spacing
-  if is_short_cycle { return }
+  is_short_cycle = at == start and last == start and gap < @spacing
+  if is_short_cycle {
+    @previous.remove(start)
+    return
+  }
+
   if gap < @min_gap() { last = @move_back(next, last) }
   @previous.put(at, last)
 }
