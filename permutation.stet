@@ -27,9 +27,25 @@ NotAPermutation is Shown {
   }
 }
 
+// A list or a second permutation didn't have the permutation's size.
+pub data WrongSize { expected: Size, actual: Size }
+
+WrongSize is Shown {
+  fn text(self) -> Text {
+    "expected {@expected.with_noun("item", "items")}, but got {@actual}"
+  }
+}
+
 // An item is known by the position that it starts at, and goes to its destination.
 pub type Permutation { destinations: Packed, shortcuts: Shortcuts }
   claim is_one_to_one(@destinations)
+
+// Two are equal if they reorder alike, whatever their spacing and wherever their shortcuts are.
+Permutation is Equal {
+  fn equals(self, other: Permutation) -> Bool {
+    @size() == other.size() and every item in 0..@size() { @forward(item) == other.forward(item) }
+  }
+}
 
 // Item i goes to destinations[i]. Each position below the list's size has to appear exactly once.
 pub fn Permutation.from_list(destinations: [Int], spacing: Spacing = default_spacing) -> Permutation
@@ -178,6 +194,21 @@ pub fn Permutation.swap(edit self, a: Int, b: Int) {
   if a != b { @shortcuts.swap_entries(edit @destinations, a, b) }
 }
 
+// Composes two reorderings: this one first, and then `second`. The result has this one's spacing.
+pub fn Permutation.then(self, second: Permutation) -> Permutation fails WrongSize {
+  claim fails == (second.size() != @size())
+  claim if succeeds {
+    result.size() == @size()
+      and result.spacing() == @spacing()
+      and every item in 0..@size() { result.forward(item) == second.forward(@forward(item)) }
+  }
+
+  @check_size(second.size())
+  var destinations = Packed.zeros(@size(), @destinations.width)
+  for item in 0..@size() { destinations.set(item, second.forward(@forward(item))) }
+  with_shortcuts(destinations, @spacing())
+}
+
 pub fn Permutation.shortcut_count(self) -> Size { @shortcuts.count() }
 
 // The size of the mapping and its shortcuts, apart from the allocator's overhead and spare room.
@@ -190,6 +221,10 @@ pub fn Permutation.to_list(self) -> List<Int> {
   claim result.size == @size() and every item, position in result { position == @forward(item) }
 
   List<Int>.filled_by(@size(), item => @forward(item))
+}
+
+fn Permutation.check_size(self, size: Size) {
+  if size != @size() { fail WrongSize { expected: @size(), actual: size } }
 }
 
 fn with_shortcuts(take destinations: Packed, spacing: Spacing) -> Permutation {

@@ -185,3 +185,36 @@ test "shortcuts don't pile up over many swaps" {
 
   expect_sound(order, list, 16)
 }
+
+test "composing applies the first reordering first" {
+  (turn, flip) = (Permutation.from_list([1, 2, 0]), Permutation.from_list([1, 0, 2]))
+  expect turn.then(flip).to_list() == [0, 2, 1]
+  expect flip.then(turn).to_list() == [2, 1, 0]
+}
+
+test "every small pair composes, and the result has the first one's spacing" {
+  size = each(0..=4)
+  for first in all_orders(size) {
+    for second in all_orders(size) {
+      both = Permutation.from_list(first, 2).then(Permutation.from_list(second, 5))
+      expect_fresh(both, first.map(middle => second[middle]), 2)
+    }
+  }
+}
+
+test "different sizes don't compose" {
+  expect Permutation.identity(3).then(Permutation.identity(4)) fails WrongSize {
+    expected: 3,
+    actual: 4,
+  }
+}
+
+expect "{WrongSize { expected: 3, actual: 4 }}" == "expected 3 items, but got 4"
+
+test "equality looks at the reordering alone" {
+  var swapped = Permutation.identity(20, 3)
+  for item in reverse 0..19 { swapped.swap(item, 19) }
+  expect swapped != Permutation.identity(20, 3)
+  expect swapped == Permutation.from_list(swapped.to_list(), 7)
+  expect Permutation.identity(2) != Permutation.identity(3)
+}
