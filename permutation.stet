@@ -209,6 +209,46 @@ pub fn Permutation.then(self, second: Permutation) -> Permutation fails WrongSiz
   with_shortcuts(destinations, @spacing())
 }
 
+// The positions that the mapping leads through from `start`, until it comes back there.
+pub fn Permutation.cycle_from(self, start: Int) -> List<Int> {
+  require 0 <= start < @size()
+  claim result.size > 0 and result[0] == start
+  claim every i, position in result { 0 <= position < @size() and (i == 0 or position != start) }
+  claim every i in 1..result.size { @forward(result[i - 1]) == result[i] }
+  claim @forward(result[result.size - 1]) == start
+
+  var cycle: List<Int> = [start], at = @forward(start)
+  while at != start {
+    cycle.push(at)
+    at = @forward(at)
+  }
+
+  cycle
+}
+
+// Every cycle, including those of one item. Each starts at its lowest position, and they're in
+// order of those. That takes at least 64 bits for each item, which each_cycle avoids.
+pub fn Permutation.cycles(self) -> List<List<Int>> {
+  var cycles = List<List<Int>>()
+  @each_cycle((start, _) => cycles.push(@cycle_from(start)))
+  cycles
+}
+
+// Calls `visit` with each cycle's lowest position and its length, lowest first, until it fails. It
+// needs one bit for each item.
+pub fn Permutation.each_cycle<E>(self, visit: fn(Size, Size) fails E) fails E {
+  var visited = BitSet.new()
+  for start in 0..@size() {
+    var at: Size = start, length: Size = 0
+    while visited.add(at) {
+      at = @forward(at)
+      length += 1
+    }
+
+    if length > 0 { visit(start, length) }
+  }
+}
+
 pub fn Permutation.shortcut_count(self) -> Size { @shortcuts.count() }
 
 // The size of the mapping and its shortcuts, apart from the allocator's overhead and spare room.

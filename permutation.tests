@@ -218,3 +218,30 @@ test "equality looks at the reordering alone" {
   expect swapped == Permutation.from_list(swapped.to_list(), 7)
   expect Permutation.identity(2) != Permutation.identity(3)
 }
+
+test "cycles are listed from their lowest positions" {
+  order = Permutation.from_list([3, 1, 5, 4, 0, 2])
+  expect order.cycles() == [[0, 3, 4], [1], [2, 5]]
+  expect order.cycle_from(4) == [4, 0, 3]
+}
+
+test "every small permutation lists each position once" {
+  for list in all_orders(each(0..=6)) {
+    order = Permutation.from_list(list, 2)
+    expect order.cycles() == cycles_of(list)
+    expect order.cycles().flatten().sorted() == counting(list.size)
+
+    var outlines = List<(Int, Int)>()
+    order.each_cycle((start, length) => outlines.push((start, length)))
+    expect outlines == cycles_of(list).map(cycle => (cycle[0], cycle.size))
+  }
+}
+
+data FoundPair { start: Int }
+
+test "each_cycle stops at its closure's first failure" {
+  order = Permutation.from_list([0, 2, 1, 4, 3])
+  expect order.each_cycle((start, length) => if length == 2 {
+    fail FoundPair { start }
+  }) fails FoundPair { start: 1 }
+}
