@@ -209,6 +209,80 @@ pub fn Permutation.then(self, second: Permutation) -> Permutation fails WrongSiz
   with_shortcuts(destinations, @spacing())
 }
 
+// Rearranges a list in place, so that the item at i ends up at forward(i). No item is copied, and
+// it needs one bit for each.
+pub fn Permutation.apply<T: Any>(self, edit items: [T]) fails WrongSize {
+  claim fails == (items.size != @size())
+  claim if fails { identical(items, old items) }
+  claim if succeeds {
+    every item in 0..@size() { identical(items[@forward(item)], (old items)[item]) }
+  }
+
+  @check_size(items.size)
+  var moved = BitSet.new()
+  for start in 0..@size() {
+    invariant has_whole_cycles(moved, @destinations, start)
+    invariant every i in 0..@size() {
+      identical(items[if moved.has(i) { @destinations.at(i) } else { i }], (old items)[i])
+    }
+
+    if moved.has(start) { continue }
+
+    // Each item in turn waits at `start`, and is swapped from there to its destination.
+    var item: Size = start
+    loop {
+      invariant has_cycle_up_to(moved, @destinations, start, item)
+      invariant identical(items[start], (old items)[item])
+      invariant every i in 0..@size() {
+        i == item
+          or identical(items[if moved.has(i) { @destinations.at(i) } else { i }], (old items)[i])
+      }
+
+      moved.add(item)
+      item = @forward(item)
+      if item == start { break }
+      items.swap(start, item)
+    }
+  }
+}
+
+// The opposite of apply: the item at forward(i) ends up at i.
+pub fn Permutation.undo<T: Any>(self, edit items: [T]) fails WrongSize {
+  claim fails == (items.size != @size())
+  claim if fails { identical(items, old items) }
+  claim if succeeds {
+    every item in 0..@size() { identical(items[item], (old items)[@forward(item)]) }
+  }
+
+  @check_size(items.size)
+  var filled = BitSet.new()
+  for start in 0..@size() {
+    invariant has_whole_cycles(filled, @destinations, start)
+    invariant every i in 0..@size() {
+      identical(items[i], (old items)[if filled.has(i) { @destinations.at(i) } else { i }])
+    }
+
+    if filled.has(start) { continue }
+
+    // The item from `start` is passed along the cycle, and each of the others moves back past it.
+    var at: Size = start
+    loop {
+      invariant has_cycle_up_to(filled, @destinations, start, at)
+      invariant identical(items[at], (old items)[start])
+      invariant every i in 0..@size() {
+        i == at
+          or identical(items[i], (old items)[if filled.has(i) { @destinations.at(i) } else { i }])
+      }
+
+      filled.add(at)
+      following = @forward(at)
+      if following == start { break }
+      items.swap(at, following)
+      at = following
+    }
+  }
+}
+
 // The positions that the mapping leads through from `start`, until it comes back there.
 pub fn Permutation.cycle_from(self, start: Int) -> List<Int> {
   require 0 <= start < @size()
@@ -289,4 +363,23 @@ spec fn is_one_to_one(destinations: Packed) -> Bool {
     destinations.at(a) < destinations.size
       and every b in 0..a { destinations.at(a) != destinations.at(b) }
   }
+}
+
+// The set has all of each cycle or none of it, and has every position below `start`.
+spec fn has_whole_cycles(set: BitSet, destinations: Packed, start: Int) -> Bool {
+  (every i in 0..start { set.has(i) })
+    and every i in 0..destinations.size { set.has(i) == set.has(destinations.at(i)) }
+}
+
+// The same, except that it has the cycle of `start` only up to just before `at`.
+spec fn has_cycle_up_to(set: BitSet, destinations: Packed, start: Int, at: Int) -> Bool {
+  at < destinations.size
+    and not set.has(at)
+    and (at == start or set.has(start))
+    and (every i in 0..start { set.has(i) })
+    and every i in 0..destinations.size {
+      set.has(i)
+        == (destinations.at(i) != start
+          and (destinations.at(i) == at or set.has(destinations.at(i))))
+    }
 }

@@ -245,3 +245,39 @@ test "each_cycle stops at its closure's first failure" {
     fail FoundPair { start }
   }) fails FoundPair { start: 1 }
 }
+
+test "apply sends each item to its destination, and undo brings it back" {
+  order = Permutation.from_list([2, 0, 1, 3])
+  var names: List<Text> = ["ash", "birch", "cedar", "elm"]
+  order.apply(edit names)
+  expect names == ["birch", "cedar", "ash", "elm"]
+  order.undo(edit names)
+  expect names == ["ash", "birch", "cedar", "elm"]
+}
+
+test "every small permutation rearranges a list both ways" {
+  for list in all_orders(each(0..=6)) {
+    order = Permutation.from_list(list, 2)
+    var applied = copy list, undone = counting(list.size)
+    order.apply(edit applied)
+    order.undo(edit undone)
+    expect applied == counting(list.size) and undone == list
+  }
+}
+
+unique type Ticket { number: Int }
+
+test "items that can't be copied can be rearranged, in part of a list" {
+  var tickets = List.filled_by(4, number => Ticket { number })
+  Permutation.from_list([1, 2, 0]).apply(edit tickets[1..])
+  expect tickets.map(ticket => ticket.number) == [0, 3, 1, 2]
+}
+
+test "a list of the wrong size is refused, and left as it was" {
+  size = each(0, 2, 4)
+  order = Permutation.from_list([1, 2, 0])
+  var items = counting(size)
+  expect order.apply(edit items) fails WrongSize { expected: 3, .. }
+  expect order.undo(edit items) fails WrongSize { expected: 3, .. }
+  expect items == counting(size)
+}

@@ -1,0 +1,30 @@
+// Laws about several calls. This file is only here for its proofs, and users can't import it.
+
+import ./permutation { Permutation }
+
+// `backward` claims the other direction for itself. That it returns at all is only tested.
+pub proof fn backward_undoes_forward(order: Permutation, item: Size) {
+  require item < order.size()
+  claim if order.backward(order.forward(item)) returns found { found == item }
+}
+
+// No two items go to the same position, so neither can overwrite the other.
+pub proof fn no_position_is_shared(order: Permutation, a: Size, b: Size) {
+  require a < b < order.size()
+  claim order.forward(a) != order.forward(b)
+}
+
+pub fn apply_then_undo(order: Permutation, edit names: [Text]) {
+  claim names == old names
+
+  order.apply(edit names)
+  order.undo(edit names)
+}
+
+pub fn apply_loses_nothing(order: Permutation, edit numbers: [Int]) {
+  claim if succeeds {
+    every number in old numbers { numbers.has(number) }
+  }
+
+  order.apply(edit numbers)
+}
