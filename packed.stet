@@ -44,6 +44,12 @@ pub inline fn Packed.get(self, index: Int) -> Size {
   Size(read_bits(@words, index * @width, @width))
 }
 
+// Starts to bring a number into the cache.
+pub inline fn Packed.prefetch(self, index: Count) {
+  @words.prefetch(index * @width / 64)
+  @words.prefetch(index * @width / 64 + 1)
+}
+
 pub inline fn Packed.set(edit self, index: Int, value: Size) {
   require 0 <= index < @size, value < 1 << @width
   claim @size == old @size and @width == old @width

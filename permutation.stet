@@ -5,6 +5,7 @@ pub module
 
 import bitset { BitSet }
 import ./packed { Packed }
+import ./scout { Scout }
 import ./shortcuts { Shortcuts }
 
 // A number of items, which can be as many as a list can hold.
@@ -210,7 +211,7 @@ pub fn Permutation.then(self, second: Permutation) -> Permutation fails WrongSiz
 }
 
 // Rearranges a list in place, so that the item at i ends up at forward(i). No item is copied, and
-// it needs one bit for each.
+// it needs about two bits of scratch space for each.
 pub fn Permutation.apply<T: Any>(self, edit items: [T]) fails WrongSize {
   claim fails == (items.size != @size())
   claim if fails { identical(items, old items) }
@@ -219,7 +220,7 @@ pub fn Permutation.apply<T: Any>(self, edit items: [T]) fails WrongSize {
   }
 
   @check_size(items.size)
-  var moved = BitSet.new()
+  var moved = BitSet.new(), scout = Scout.new(@destinations)
   for start in 0..@size() {
     invariant has_whole_cycles(moved, @destinations, start)
     invariant every i in 0..@size() {
@@ -239,6 +240,7 @@ pub fn Permutation.apply<T: Any>(self, edit items: [T]) fails WrongSize {
       }
 
       moved.add(item)
+      scout.pass(@destinations, item)
       item = @forward(item)
       if item == start { break }
       items.swap(start, item)
@@ -255,7 +257,7 @@ pub fn Permutation.undo<T: Any>(self, edit items: [T]) fails WrongSize {
   }
 
   @check_size(items.size)
-  var filled = BitSet.new()
+  var filled = BitSet.new(), scout = Scout.new(@destinations)
   for start in 0..@size() {
     invariant has_whole_cycles(filled, @destinations, start)
     invariant every i in 0..@size() {
@@ -275,6 +277,7 @@ pub fn Permutation.undo<T: Any>(self, edit items: [T]) fails WrongSize {
       }
 
       filled.add(at)
+      scout.pass(@destinations, at)
       following = @forward(at)
       if following == start { break }
       items.swap(at, following)
@@ -303,29 +306,28 @@ pub fn Permutation.cycle_from(self, start: Int) -> List<Int> {
 // Every cycle, including those of one item. Each starts at its lowest position, and they're in
 // order of those. That takes at least 64 bits for each item, which each_cycle avoids.
 pub fn Permutation.cycles(self) -> List<List<Int>> {
-  var cycles = List<List<Int>>()
-  @each_cycle((start, _) => cycles.push(@cycle_from(start)))
+  var cycles = List<List<Int>>(), cycle = List<Int>()
+  @walk_cycles((position, is_last) => {
+    cycle.push(position)
+    if is_last { cycles.push(cycle.take()) }
+  })
+
   cycles
 }
 
 // Calls `visit` with each cycle's lowest position and its length, lowest first, until it fails. It
-// needs one bit for each item.
+// needs about two bits of scratch space for each item.
 pub fn Permutation.each_cycle<E>(self, visit: fn(Size, Size) fails E) fails E {
-  var visited = BitSet.new()
-  for start in 0..@size() {
-    var at: Size = start, length: Size = 0
-    while visited.add(at) {
-      at = @forward(at)
-      length += 1
-    }
-
-    if length > 0 { visit(start, length) }
-  }
+  var length: Size = 0
+  @walk_cycles((position, is_last) => {
+    length += 1
+    if is_last { visit(@forward(position), replace(edit length, 0)) }
+  })
 }
 
 pub fn Permutation.shortcut_count(self) -> Size { @shortcuts.count() }
 
-// The size of the mapping and its shortcuts, apart from the allocator's overhead and spare room.
+// About how much the mapping and its shortcuts take, leaving out the allocator's spare room.
 pub fn Permutation.memory_bytes(self) -> Int {
   @destinations.memory_bytes() + @shortcuts.memory_bytes()
 }
@@ -335,6 +337,21 @@ pub fn Permutation.to_list(self) -> List<Int> {
   claim result.size == @size() and every item, position in result { position == @forward(item) }
 
   List<Int>.filled_by(@size(), item => @forward(item))
+}
+
+// Calls `visit` with every position, a cycle at a time, and says whether it's the last of its
+// cycle.
+fn Permutation.walk_cycles<E>(self, visit: fn(Size, Bool) fails E) fails E {
+  var visited = BitSet.new(), scout = Scout.new(@destinations)
+  for start in 0..@size() {
+    var at: Size = start
+    while visited.add(at) {
+      scout.pass(@destinations, at)
+      following = @forward(at)
+      visit(at, following == start)
+      at = following
+    }
+  }
 }
 
 fn Permutation.check_size(self, size: Size) {

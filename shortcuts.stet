@@ -6,6 +6,7 @@
 
 import bitset { BitSet }
 import ./packed { Packed }
+import ./scout { Scout }
 import ./sparse { SparseMap }
 
 pub type Spacing = Size where it >= 1
@@ -20,10 +21,13 @@ pub fn Shortcuts.new(next: Packed, spacing: Spacing) -> Shortcuts {
   claim result.spacing == spacing
 
   var shortcuts = Shortcuts { spacing, previous: SparseMap.new(next.size) }
-  var visited = BitSet.new()
+  var visited = BitSet.new(), scout = Scout.new(next)
   for start in 0..next.size {
     if not visited.has(start) {
-      shortcuts.lay(next, start, position => visited.add(position))
+      shortcuts.lay(next, start, position => {
+        visited.add(position)
+        scout.pass(next, position)
+      })
     }
   }
 

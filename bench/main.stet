@@ -3,7 +3,7 @@
 import random
 import ../permutation { Count, Permutation, Spacing }
 
-const lookups = 1_000_000
+const lookups = 200_000
 
 // A mapping that looks random and needs no table: it scrambles a number's bits, and does so again
 // until the result is in range.
