@@ -70,11 +70,9 @@ pub fn Shortcuts.swap_entries(edit self, edit next: Packed, a: Size, b: Size) {
     }
   }
 
-  // A cycle may have been cut from the middle of a gap, or made from two that had no shortcuts.
-  for position in [a, b] {
-    if @shortcut_after(next, position) is none {
-      @lay(next, position, _ => {})
-    }
+  // Two short cycles may have become a long one. One that's cut from inside a gap is always short.
+  if gap_starts is [none, none] {
+    @lay(next, a, _ => {})
   }
 }
 
@@ -84,15 +82,10 @@ pub fn Shortcuts.memory_bytes(self) -> Int { @previous.memory_bytes() }
 
 // The last shortcut at or before a position, or none if its cycle has none.
 fn Shortcuts.gap_start(self, next: Packed, position: Size) -> Size? {
-  @previous.get(try @shortcut_after(next, position))
-}
-
-// The first shortcut that the mapping leads to from a position, or none if its cycle has none.
-fn Shortcuts.shortcut_after(self, next: Packed, position: Size) -> Size? {
   var at = position
   loop {
     at = next.get(at)
-    if @previous.has(at) { return at }
+    if @previous.has(at) { return @previous.get(at) }
     if at == position { return none }
   }
 }
