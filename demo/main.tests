@@ -1,0 +1,19 @@
+import system { FakeLog, FakeStdout }
+
+test "the demo follows a race's results both ways" {
+  var stdout = FakeStdout.new()
+  code = with Console = edit stdout, Log = FakeLog.new() { main() }
+  expect code == 0
+  expect stdout.out.utf8_lossy().lines() == [
+    "Ada came in place 3",
+    "The winner is Bo",
+    "The cycles are [[0, 2, 3, 4, 1]]",
+    "After an appeal, the winner is Eve",
+    "  47:15 Di",
+    "  44:30 Cy",
+    "  41:07 Ada",
+    "  39:48 Bo",
+    "  38:52 Eve",
+    "A mistyped result is refused: position 2 is repeated",
+  ]
+}
