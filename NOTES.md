@@ -18,3 +18,13 @@
 5. A swap changes the two entries that I named, and no others.
 6. Rearranging my list puts each item where the forward lookup says, and loses none.
 7. The list of cycles has every position exactly once, in the order that the mapping visits them.
+
+## Other rules that a user would notice
+- An entry that's negative or too large is reported by the position that it leaves missing, so
+  `[1, 2, 3]` is refused with "position 0 is missing".
+- A cycle that's exactly as long as the spacing has one shortcut.
+- Cycles are listed in order of their lowest positions, and each starts there. An item that stays
+  where it is counts as a cycle of one.
+- The empty permutation is allowed, and swapping an item with itself does nothing.
+- Swaps can leave shortcuts in other places than a new permutation would have them, so two that are
+  equal may differ in `shortcut_count`, `backward_steps` and `memory_bytes`.
