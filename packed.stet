@@ -59,6 +59,7 @@ pub inline fn Packed.set(edit self, index: Int, value: Size) {
   write_bits(edit @words, index * @width, @width, u64(value))
   prove every other in 0..@size { other == index or @at(other) == (old self).at(other) } by {
     if other != index {
+      // Two numbers' bits never overlap.
       prove other * @width + @width <= index * @width or index * @width + @width <= other * @width
       same_bits_read_alike(@words, old @words, other * @width, @width)
     }
@@ -130,7 +131,6 @@ inline fn write_bits(edit words: [u64], start: Size, width: Width, value: u64) {
   proof reads_flipped_field(words[word], words[word + 1], offset, width, change)
   words[word] ^= change <<% offset
   words[word + 1] ^= (change >> 1) >> (63 - offset)
-  prove bits_at(words, start, width) == (bits_at(old words, start, width) ^ change)
   proof flips_back(bits_at(old words, start, width), value)
 }
 
