@@ -15,13 +15,27 @@ pub proof fn no_position_is_shared(order: Permutation, a: Size, b: Size) {
 }
 
 pub fn apply_then_undo(order: Permutation, edit names: [Text]) {
+  claim fails == (names.size != order.size())
   claim names == old names
 
   order.apply(edit names)
   order.undo(edit names)
 }
 
+pub fn undo_then_apply(order: Permutation, edit numbers: [Int]) {
+  claim fails == (numbers.size != order.size())
+  claim if succeeds {
+    every item in 0..order.size() {
+      numbers[order.forward(item)] == (old numbers)[order.forward(item)]
+    }
+  }
+
+  order.undo(edit numbers)
+  order.apply(edit numbers)
+}
+
 pub fn apply_loses_nothing(order: Permutation, edit numbers: [Int]) {
+  claim fails == (numbers.size != order.size())
   claim if succeeds {
     every number in old numbers { numbers.has(number) }
   }

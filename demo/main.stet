@@ -25,6 +25,9 @@ fn main() {
   announcements.apply(edit times)
   for i, runner in runners { Console.print("  {times[i]} {runner}") }
 
+  announcements.undo(edit runners)
+  Console.print("They signed up as {runners.join(", ")}")
+
   _ = Permutation.from_list([2, 0, 3, 2, 1]) catch problem {
     Console.print("A mistyped result is refused: {problem}")
   }

@@ -14,6 +14,7 @@ test "the demo follows a race's results both ways" {
     "  41:07 Ada",
     "  39:48 Bo",
     "  38:52 Eve",
+    "They signed up as Ada, Bo, Cy, Di, Eve",
     "A mistyped result is refused: position 2 is repeated",
   ]
 }
