@@ -1,4 +1,4 @@
-// Why writing one packed number leaves the others alone, a bit at a time.
+// Why writing, inserting or removing one packed number leaves the others alone, a bit at a time.
 
 part of packed
 
@@ -29,15 +29,41 @@ proof fn reads_flipped_field(low: u64, high: u64, offset: Offset, width: Width, 
     == (join(low, high, offset, width) ^ change)
 }
 
-proof fn same_bits_read_alike(a: [u64], b: [u64], start: Int, width: Width) {
-  require a.size == b.size
-  require every bit in start..start + width { is_set(a, bit) == is_set(b, bit) }
-  claim bits_at(a, start, width) == bits_at(b, start, width)
+proof fn same_bits_read_alike(a: [u64], a_start: Int, b: [u64], b_start: Int, width: Width) {
+  require a_start >= 0, a_start / 64 + 1 < a.size, b_start >= 0, b_start / 64 + 1 < b.size
+  require every bit in a_start..a_start + width {
+    is_set(a, bit) == is_set(b, bit - a_start + b_start)
+  }
 
-  if start >= 0 and start / 64 + 1 < a.size {
-    prove every k in 0..64 {
-      has_bit(bits_at(a, start, width), k) == has_bit(bits_at(b, start, width), k)
-    }
+  claim bits_at(a, a_start, width) == bits_at(b, b_start, width)
+
+  prove every k in 0..64 {
+    has_bit(bits_at(a, a_start, width), k) == has_bit(bits_at(b, b_start, width), k)
+  } by {
+    bit_of_field(a, a_start, width, k)
+    bit_of_field(b, b_start, width, k)
+  }
+}
+
+proof fn bit_of_field(words: [u64], start: Int, width: Width, k: Offset) {
+  require start >= 0, start / 64 + 1 < words.size
+  claim has_bit(bits_at(words, start, width), k) == (k < width and is_set(words, start + k))
+}
+
+proof fn bit_of_raised(low: u64, high: u64, width: Width, k: Offset) {
+  claim has_bit(raised(low, high, width), k)
+    == if k < width { has_bit(low, k + 64 - width) } else { has_bit(high, k - width) }
+}
+
+proof fn bit_of_lowered(low: u64, high: u64, width: Width, k: Offset) {
+  claim has_bit(lowered(low, high, width), k)
+    == if k + width < 64 { has_bit(low, k + width) } else { has_bit(high, k + width - 64) }
+}
+
+proof fn bits_of_tail(words: [u64], first: Int) {
+  require 0 <= first <= words.size
+  claim every bit in first * 64..words.size * 64 {
+    is_set(words, bit) == is_set(words[first..], bit - first * 64)
   }
 }
 
