@@ -7,7 +7,7 @@ pub const max_count = 1 << 48
 
 pub type Count = Int where 0 <= it <= max_count
 pub type Width = Int where 0 <= it <= 48
-type Offset = Int where 0 <= it < 64
+pub type Offset = Int where 0 <= it < 64
 
 // The lowest bits come first. A spare word at the end lets every read and write use two words, so
 // none has to ask whether its number crosses from one word into the next.

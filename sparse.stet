@@ -1,8 +1,10 @@
 // A map from a few positions to other positions. It takes one bit for each position, and a packed
 // number for each that has a value.
 
-import bitset { BitSet }
 import ./packed { Count, Packed }
+import ./ranked { RankedSet }
+
+part proofs/sparse
 
 // A larger block spreads its overhead further, but has more bits to count in each lookup and more
 // values to move in each edit.
@@ -12,41 +14,105 @@ const block_size = 2048
 const block_header_bytes = 40
 
 // Each block has the values of its own keys, in order, so an edit only moves its neighbors.
-pub type SparseMap { keys: BitSet, blocks: List<Packed> }
+pub type SparseMap { pub readonly keys: RankedSet, blocks: List<Packed> }
+  claim has_a_slot_for_each_key(@keys, @blocks)
 
 // Returns an empty map, for keys and values that are below `limit`.
 pub fn SparseMap.new(limit: Count) -> SparseMap {
-  SparseMap {
-    keys: BitSet.of_words(List.filled(limit.ceil_div(64), u64(0))),
-    blocks: List.filled(limit.ceil_div(block_size), Packed.zeros(0, packed.width_below(limit))),
+  claim never panics
+  claim result.keys.limit == limit and every key in 0..limit { not result.holds(key) }
+
+  keys = RankedSet.new(limit)
+  blocks = List.filled(limit.ceil_div(block_size), Packed.zeros(0, packed.width_below(limit)))
+  prove every block in 0..blocks.size { keys_in_block(keys, block) == 0 } by {
+    ranked.counts_nothing(keys, block * block_size, block_end(keys, block))
   }
+
+  SparseMap { keys, blocks }
 }
 
-pub inline fn SparseMap.has(self, key: Size) -> Bool { @keys.has(key) }
+// What claims say in place of `has`.
+pub spec fn SparseMap.holds(self, key: Int) -> Bool { @keys.holds(key) }
+
+// What claims say in place of `get`. It's -1 if the key has no value.
+pub spec fn SparseMap.at(self, key: Int) -> Int {
+  opaque
+
+  claim if @holds(key) { result >= 0 } else { result == -1 }
+
+  if @holds(key) { stored(@keys, @blocks, key) } else { -1 }
+}
+
+pub spec fn SparseMap.is_same_except(self, before: SparseMap, key: Int) -> Bool {
+  @keys.limit == before.keys.limit
+    and (every other in 0..@keys.limit { other == key or @holds(other) == before.holds(other) })
+    and every other in 0..@keys.limit { other == key or @at(other) == before.at(other) }
+}
+
+pub inline fn SparseMap.has(self, key: Size) -> Bool {
+  require key < @keys.limit
+  claim result == @holds(key)
+
+  @keys.has(key)
+}
 
 pub fn SparseMap.get(self, key: Size) -> Size {
-  require @has(key)
+  require key < @keys.limit, @has(key)
+  claim never panics
+  claim result == @at(key)
 
+  proof slot_exists(@keys, key)
   @blocks[key / block_size].get(@index_in_block(key))
 }
 
 pub fn SparseMap.put(edit self, key: Size, value: Size) {
+  require key < @keys.limit and value < @keys.limit
+  claim never panics
+  claim @holds(key) and @at(key) == value
+  claim @is_same_except(old self, key)
+
+  proof slot_exists(@keys, key)
+  proof slots_are_in_order(@keys, key)
   index = @index_in_block(key)
-  edit block = @blocks[key / block_size]
-  if @keys.add(key) { block.insert(index, value) } else { block.set(index, value) }
+  if @has(key) {
+    @blocks[key / block_size].set(index, value)
+  } else {
+    @blocks[key / block_size].insert(index, value)
+    @keys.toggle(key)
+    proof slots_after_toggle(@keys, old @keys, key)
+  }
 }
 
 // Does nothing if the key has no value.
 pub fn SparseMap.remove(edit self, key: Size) {
-  if not @keys.remove(key) { return }
+  require key < @keys.limit
+  claim never panics
+  claim not @holds(key)
+  claim @is_same_except(old self, key)
+
+  if not @has(key) { return }
+  proof slot_exists(@keys, key)
+  proof slots_are_in_order(@keys, key)
   index = @index_in_block(key)
   @blocks[key / block_size].remove(index)
+  @keys.toggle(key)
+  proof slots_after_toggle(@keys, old @keys, key)
 }
 
-pub fn SparseMap.count(self) -> Size { @keys.count() }
+pub fn SparseMap.count(self) -> Size {
+  claim result == range_list(0, @keys.limit).count(key => @holds(key))
+
+  proof ranked.counts_each_once(@keys, @keys.limit)
+  @keys.count_in(0, @keys.limit)
+}
 
 pub fn SparseMap.memory_bytes(self) -> Int {
   @blocks.sum(block => block_size / 8 + block_header_bytes + block.memory_bytes())
 }
 
-fn SparseMap.index_in_block(self, key: Size) -> Int { @keys.count_in(key - key % block_size, key) }
+fn SparseMap.index_in_block(self, key: Size) -> Int {
+  require key < @keys.limit
+  claim result == slot(@keys, key)
+
+  @keys.count_in(key / block_size * block_size, key)
+}

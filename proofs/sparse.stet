@@ -1,0 +1,81 @@
+// Where each key's value is, and why it can still be found after another key is added or removed.
+
+part of sparse
+
+spec fn block_end(keys: RankedSet, block: Int) -> Int { min((block + 1) * block_size, keys.limit) }
+
+spec fn keys_in_block(keys: RankedSet, block: Int) -> Int {
+  opaque
+
+  keys.held_in(block * block_size, block_end(keys, block))
+}
+
+// Where a key's value is in its block, or would be.
+spec fn slot(keys: RankedSet, key: Int) -> Int {
+  opaque
+
+  keys.held_in(key / block_size * block_size, key)
+}
+
+spec fn stored(keys: RankedSet, blocks: [Packed], key: Int) -> Int {
+  if 0 <= key / block_size < blocks.size { blocks[key / block_size].at(slot(keys, key)) } else { 0 }
+}
+
+spec fn has_a_slot_for_each_key(keys: RankedSet, blocks: [Packed]) -> Bool {
+  blocks.size == keys.limit.ceil_div(block_size) and every i, block in blocks {
+    block.size == keys_in_block(keys, i) and keys.limit <= 1 << block.width
+  }
+}
+
+proof fn slot_exists(keys: RankedSet, key: Int) {
+  require 0 <= key < keys.limit
+  claim 0 <= slot(keys, key)
+  claim slot(keys, key) + Int(keys.holds(key))
+    <= keys_in_block(keys, key / block_size)
+    <= block_size
+
+  ranked.count_grows(keys, key / block_size * block_size, key, block_end(keys, key / block_size))
+}
+
+proof fn slots_are_in_order(keys: RankedSet, key: Int) {
+  require 0 <= key < keys.limit
+  claim every other in 0..keys.limit {
+    if keys.holds(other) and other / block_size == key / block_size {
+      0 <= slot(keys, other) < keys_in_block(keys, key / block_size)
+        and (other >= key or slot(keys, other) < slot(keys, key))
+        and (other <= key or slot(keys, key) + Int(keys.holds(key)) <= slot(keys, other))
+    }
+  } by {
+    slot_exists(keys, other)
+    if other < key {
+      ranked.count_grows(keys, key / block_size * block_size, other, key)
+    }
+
+    if other > key {
+      ranked.count_grows(keys, key / block_size * block_size, key, other)
+    }
+  }
+}
+
+// Only the later keys of the same block move, by one slot.
+proof fn slots_after_toggle(keys: RankedSet, before: RankedSet, key: Int) {
+  spec change = Int(keys.holds(key)) - Int(before.holds(key))
+
+  require 0 <= key < keys.limit, keys.limit == before.limit
+  require every other in 0..keys.limit { other == key or keys.holds(other) == before.holds(other) }
+
+  claim every other in 0..keys.limit {
+    slot(keys, other)
+      == slot(before, other)
+        + if other > key and other / block_size == key / block_size { change } else { 0 }
+  } by {
+    ranked.count_after_edit(keys, before, key, other / block_size * block_size, other)
+  }
+
+  claim every block in 0..keys.limit.ceil_div(block_size) {
+    keys_in_block(keys, block)
+      == keys_in_block(before, block) + if block == key / block_size { change } else { 0 }
+  } by {
+    ranked.count_after_edit(keys, before, key, block * block_size, block_end(keys, block))
+  }
+}
