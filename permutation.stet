@@ -4,6 +4,7 @@
 pub module
 
 import bitset { BitSet }
+import ./mapping { cycle_length, is_one_to_one, walk }
 import ./packed { Packed }
 import ./scout { Scout }
 import ./shortcuts { Shortcuts }
@@ -289,13 +290,20 @@ pub fn Permutation.undo<T: Any>(self, edit items: [T]) fails WrongSize {
 // The positions that the mapping leads through from `start`, until it comes back there.
 pub fn Permutation.cycle_from(self, start: Int) -> List<Int> {
   require 0 <= start < @size()
+  claim never panics
+  claim terminates
   claim result.size > 0 and result[0] == start
   claim every i, position in result { 0 <= position < @size() and (i == 0 or position != start) }
   claim every i in 1..result.size { @forward(result[i - 1]) == result[i] }
   claim @forward(result[result.size - 1]) == start
 
   var cycle: List<Int> = [start], at = @forward(start)
+  proof mapping.walk_comes_back(@destinations, start)
   while at != start {
+    invariant 1 <= cycle.size <= cycle_length(@destinations, start)
+    invariant at == walk(@destinations, start, cycle.size)
+    decreases cycle_length(@destinations, start) - cycle.size
+
     cycle.push(at)
     at = @forward(at)
   }
@@ -372,14 +380,6 @@ fn lowest_absent(set: BitSet) -> Size {
   var number: Size = 0
   while set.has(number) { number += 1 }
   number
-}
-
-// Every item goes to a position that exists, and no two go to the same one.
-spec fn is_one_to_one(destinations: Packed) -> Bool {
-  every a in 0..destinations.size {
-    destinations.at(a) < destinations.size
-      and every b in 0..a { destinations.at(a) != destinations.at(b) }
-  }
 }
 
 // The set has all of each cycle or none of it, and has every position below `start`.
