@@ -4,10 +4,13 @@
 pub module
 
 import bitset { BitSet }
-import ./mapping { cycle_length, is_one_to_one, walk }
+import ./mapping { cycle_length, cycle_of, is_one_to_one, walk }
 import ./packed { Packed }
 import ./scout { Scout }
 import ./shortcuts { Shortcuts }
+import ./tour { Tour }
+
+part proofs/permutation
 
 // A number of items, which can be as many as a list can hold.
 pub type Count = packed.Count
@@ -45,6 +48,9 @@ pub type Permutation { destinations: Packed, shortcuts: Shortcuts }
 // Two are equal if they reorder alike, whatever their spacing and wherever their shortcuts are.
 Permutation is Equal {
   fn equals(self, other: Permutation) -> Bool {
+    claim never panics
+    claim result == (@to_list() == other.to_list())
+
     @size() == other.size() and every item in 0..@size() { @forward(item) == other.forward(item) }
   }
 }
@@ -314,23 +320,86 @@ pub fn Permutation.cycle_from(self, start: Int) -> List<Int> {
 // Every cycle, including those of one item. Each starts at its lowest position, and they're in
 // order of those. That takes at least 64 bits for each item, which each_cycle avoids.
 pub fn Permutation.cycles(self) -> List<List<Int>> {
-  var cycles = List<List<Int>>(), cycle = List<Int>()
-  @walk_cycles((position, is_last) => {
-    cycle.push(position)
-    if is_last { cycles.push(cycle.take()) }
-  })
+  claim every position in 0..@size() { result.sum(cycle => cycle.count_of(position)) == 1 }
+  claim every cycle in result { @is_cycle_from_lowest(cycle) }
+  claim every i in 1..result.size {
+    result[i - 1].first() is some(a) and result[i].first() is some(b) and a < b
+  }
+
+  var cycles = List<List<Int>>(), tour = Tour.new(@destinations)
+  proof mapping.cycles_start_lowest(@destinations)
+  for start in 0..@size() {
+    invariant tour.has_cycles_below(@destinations, start)
+    invariant every position in 0..@size() {
+      cycles.sum(cycle => cycle.count_of(position))
+        == Int(cycle_of(@destinations, position) < start)
+    }
+
+    invariant every cycle in cycles {
+      @is_cycle_from_lowest(cycle) and cycle.size > 0 and cycle[0] < start
+    }
+
+    if tour.has_passed(start) { continue }
+    var cycle = List<Int>()
+    _ = tour.go_around(@destinations, start, (steps, position) => {
+      invariant cycle.size == steps
+      invariant every i, earlier in cycle { earlier == walk(@destinations, start, i) }
+
+      cycle.push(position)
+    })
+
+    proof lap_is_a_cycle(self, start, cycle)
+    cycles.push(cycle)
+  }
 
   cycles
+}
+
+// Each position leads to the next, and the last leads back to the first, which is the lowest.
+pub spec fn Permutation.is_cycle_from_lowest(self, cycle: [Int]) -> Bool {
+  opaque
+
+  cycle.size > 0
+    and (every position in cycle { 0 <= position < @size() })
+    and (every i in 1..cycle.size { @forward(cycle[i - 1]) == cycle[i] and cycle[0] < cycle[i] })
+    and @forward(cycle[cycle.size - 1]) == cycle[0]
+}
+
+// The lowest position that the mapping leads to from this one, in any number of steps.
+pub spec fn Permutation.cycle_start(self, position: Int) -> Int {
+  cycle_of(@destinations, position)
+}
+
+// The fewest steps that bring a position back to itself.
+pub spec fn Permutation.cycle_length(self, position: Int) -> Int {
+  cycle_length(@destinations, position)
 }
 
 // Calls `visit` with each cycle's lowest position and its length, lowest first, until it fails. It
 // needs about two bits of scratch space for each item.
 pub fn Permutation.each_cycle<E>(self, visit: fn(Size, Size) fails E) fails E {
-  var length: Size = 0
-  @walk_cycles((position, is_last) => {
-    length += 1
-    if is_last { visit(@forward(position), replace(edit length, 0)) }
-  })
+  claim before report_cycle(start, length, _) {
+    start < @size() and start == @cycle_start(start) and length == @cycle_length(start)
+  }
+
+  claim before report_cycle(start, _, _) {
+    every report_cycle(earlier, _, _) returned _ { earlier < start }
+  }
+
+  claim if succeeds {
+    every start in 0..@size() {
+      start != @cycle_start(start) or report_cycle(start, _, _) returned _
+    }
+  }
+
+  var tour = Tour.new(@destinations)
+  proof mapping.cycles_start_lowest(@destinations)
+  for start in 0..@size() {
+    invariant tour.has_cycles_below(@destinations, start)
+
+    if tour.has_passed(start) { continue }
+    report_cycle(start, tour.go_around(@destinations, start, (_, _) => {}), visit)
+  }
 }
 
 pub fn Permutation.shortcut_count(self) -> Size { @shortcuts.count() }
@@ -347,19 +416,9 @@ pub fn Permutation.to_list(self) -> List<Int> {
   List<Int>.filled_by(@size(), item => @forward(item))
 }
 
-// Calls `visit` with every position, a cycle at a time, and says whether it's the last of its
-// cycle.
-fn Permutation.walk_cycles<E>(self, visit: fn(Size, Bool) fails E) fails E {
-  var visited = BitSet.new(), scout = Scout.new(@destinations)
-  for start in 0..@size() {
-    var at: Size = start
-    while visited.add(at) {
-      scout.pass(@destinations, at)
-      following = @forward(at)
-      visit(at, following == start)
-      at = following
-    }
-  }
+// each_cycle calls its closure through this, so that its claims can name those calls.
+inline fn report_cycle<E>(start: Size, length: Size, visit: fn(Size, Size) fails E) fails E {
+  visit(start, length)
 }
 
 fn Permutation.check_size(self, size: Size) {

@@ -42,3 +42,18 @@ pub fn apply_loses_nothing(order: Permutation, edit numbers: [Int]) {
 
   order.apply(edit numbers)
 }
+
+// each_cycle's own claims are about its helper's calls. This is what a closure really gets.
+pub fn outlines(order: Permutation) -> List<(Int, Int)> {
+  claim every (start, length) in result {
+    start == order.cycle_start(start) and length == order.cycle_length(start)
+  }
+
+  claim every start in 0..order.size() {
+    start != order.cycle_start(start) or any outline in result { outline.0 == start }
+  }
+
+  var found = List<(Int, Int)>()
+  order.each_cycle((start, length) => found.push((start, length)))
+  found
+}

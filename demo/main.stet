@@ -17,6 +17,7 @@ fn main() {
   places.swap(1, 4)
   times.swap(1, 4)
   Console.print("After an appeal, the winner is {runners[places.backward(0)]}")
+  places.each_cycle((start, length) => Console.print("A cycle of {length} starts at {start}"))
 
   // Prizes are announced from last place to first.
   last_first = Permutation.from_fn(5, place => 4 - place)

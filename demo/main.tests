@@ -9,6 +9,8 @@ test "the demo follows a race's results both ways" {
     "The winner is Bo",
     "The cycles are [[0, 2, 3, 4, 1]]",
     "After an appeal, the winner is Eve",
+    "A cycle of 4 starts at 0",
+    "A cycle of 1 starts at 1",
     "  47:15 Di",
     "  44:30 Cy",
     "  41:07 Ada",

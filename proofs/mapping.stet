@@ -79,13 +79,15 @@ pub proof fn walk_stays_on_cycle(next: Packed, start: Int, steps: Int) {
   reaches_no_lower(next, end, rest)
 }
 
-pub proof fn cycle_has_a_lowest(next: Packed, position: Int) {
-  require is_one_to_one(next), 0 <= position < next.size
-  claim 0 <= cycle_of(next, position) <= position
-  claim cycle_of(next, cycle_of(next, position)) == cycle_of(next, position)
-
-  reaches_lowest(next, position)
-  walk_stays_on_cycle(next, position, distance(next, position, cycle_of(next, position)))
+pub proof fn cycles_start_lowest(next: Packed) {
+  require is_one_to_one(next)
+  claim every position in 0..next.size {
+    0 <= cycle_of(next, position) <= position
+      and cycle_of(next, cycle_of(next, position)) == cycle_of(next, position)
+  } by {
+    reaches_lowest(next, position)
+    walk_stays_on_cycle(next, position, distance(next, position, cycle_of(next, position)))
+  }
 }
 
 pub proof fn reaches_whole_cycle(next: Packed, start: Int, end: Int) {

@@ -27,7 +27,12 @@ fn exercise(take list: List<Int>, edit rng: random.Rng) {
   verify(order.then(order).to_list() == list.map(middle => list[middle]), "then")
 
   counting = List.filled_by(size, i => i)
-  verify(order.cycles().flatten().sorted() == counting, "cycles")
+  cycles = order.cycles()
+  verify(cycles.flatten().sorted() == counting, "cycles")
+
+  var outlines = List<(Int, Int)>()
+  order.each_cycle((start, length) => outlines.push((start, length)))
+  verify(outlines == cycles.map(cycle => (cycle[0], cycle.size)), "each_cycle")
 
   var items = copy list
   order.apply(edit items)
