@@ -5,9 +5,12 @@
 // lookup, and at least half of it, which bounds their memory.
 
 import bitset { BitSet }
+import ./mapping { cycle_length, cycle_of, distance, is_one_to_one, walk }
 import ./packed { Packed }
 import ./scout { Scout }
 import ./sparse { SparseMap }
+
+part layout, proofs/gaps, proofs/swapping
 
 pub type Spacing = Size where it >= 1
 

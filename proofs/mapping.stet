@@ -162,6 +162,11 @@ pub proof fn lap_covers_cycle(next: Packed, start: Int) {
   walk_comes_back(next, start)
 }
 
+pub proof fn swap_keeps_one_to_one(next: Packed, was: Packed, a: Int, b: Int) {
+  require is_one_to_one(was), next.is_swap_of(was, a, b)
+  claim is_one_to_one(next)
+}
+
 proof fn steps_meet(next: Packed, a: Int, b: Int) {
   require is_one_to_one(next), 0 <= a < next.size, 0 <= b < next.size, next.at(a) == next.at(b)
   claim a == b

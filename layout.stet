@@ -1,0 +1,69 @@
+// The rule for where shortcuts go, as claims state it. Nothing here is built.
+
+part of shortcuts
+
+pub spec fn Shortcuts.is_legal(self, next: Packed) -> Bool {
+  opaque
+
+  @fits(next)
+    and (every position in 0..next.size { @is_served(next, position) })
+    and every position in 0..next.size { not @is_broken(next, position) }
+}
+
+spec fn Shortcuts.fits(self, next: Packed) -> Bool {
+  is_one_to_one(next) and @previous.keys.limit == next.size
+}
+
+pub spec fn Shortcuts.holds(self, position: Int) -> Bool { @previous.holds(position) }
+
+// A position's cycle has a shortcut, or is too short to need one.
+spec fn Shortcuts.is_served(self, next: Packed, position: Int) -> Bool {
+  opaque
+
+  cycle_length(next, position) < @spacing or @holds(@stop(next, position))
+}
+
+spec fn Shortcuts.is_broken(self, next: Packed, position: Int) -> Bool {
+  @holds(position) and not @starts_gap(next, position)
+}
+
+// The next shortcut leads back here, and is between half the spacing and all of it away. If it's
+// the only one on its cycle, it's all of it away.
+spec fn Shortcuts.starts_gap(self, next: Packed, position: Int) -> Bool {
+  opaque
+
+  (gap, end) = (@reach(next, position), @stop(next, position))
+  @previous.at(end) == position
+    and gap <= @spacing <= 2 * gap
+    and (end != position or gap == @spacing)
+}
+
+// The first shortcut after a position. If its cycle has none, it's the position itself.
+spec fn Shortcuts.stop(self, next: Packed, position: Int) -> Int {
+  walk(next, position, @reach(next, position))
+}
+
+// How many steps away that is.
+spec fn Shortcuts.reach(self, next: Packed, position: Int) -> Int {
+  opaque
+
+  @reach_from(next, position, 1)
+}
+
+spec fn Shortcuts.reach_from(self, next: Packed, position: Int, least: Int) -> Int {
+  spec lap = cycle_length(next, position)
+
+  decreases max(lap - least, 0)
+
+  claim least <= result <= max(least, lap)
+  claim result >= lap or @holds(walk(next, position, result))
+  claim every steps in least..result { not @holds(walk(next, position, steps)) }
+
+  if least >= cycle_length(next, position) or @holds(walk(next, position, least)) { return least }
+  @reach_from(next, position, least + 1)
+}
+
+// Where the first shortcut after a position leads, or -1 if its cycle has none.
+spec fn Shortcuts.owner(self, next: Packed, position: Int) -> Int {
+  @previous.at(@stop(next, position))
+}
