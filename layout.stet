@@ -67,3 +67,37 @@ spec fn Shortcuts.reach_from(self, next: Packed, position: Int, least: Int) -> I
 spec fn Shortcuts.owner(self, next: Packed, position: Int) -> Int {
   @previous.at(@stop(next, position))
 }
+
+// `start` is a shortcut, unless its cycle has none.
+spec fn Shortcuts.can_lay_from(self, next: Packed, start: Int) -> Bool {
+  @fits(next) and 0 <= start < next.size and (@holds(start) or not @holds(@stop(next, start)))
+}
+
+// `start` isn't broken, its cycle is served, and nothing else is worse than it was.
+spec fn Shortcuts.has_mended(self, was: Shortcuts, next: Packed, start: Int) -> Bool {
+  @fits(next)
+    and (every position in 0..next.size {
+      if @is_broken(next, position) { position != start and was.is_broken(next, position) }
+    })
+    and (every position in 0..next.size {
+      @holds(position) == was.holds(position) or cycle_of(next, position) == cycle_of(next, start)
+    })
+    and every position in 0..next.size {
+      if was.is_served(next, position) or cycle_of(next, position) == cycle_of(next, start) {
+        @is_served(next, position)
+      }
+    }
+}
+
+// The rule holds on each cycle that has a position below `start`, and the rest have no shortcuts.
+spec fn Shortcuts.is_laid_below(self, next: Packed, start: Int) -> Bool {
+  @fits(next)
+    and (every position in 0..next.size { not @is_broken(next, position) })
+    and every position in 0..next.size {
+      if cycle_of(next, position) < start {
+        @is_served(next, position)
+      } else {
+        not @holds(position)
+      }
+    }
+}

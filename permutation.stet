@@ -44,6 +44,7 @@ WrongSize is Shown {
 // An item is known by the position that it starts at, and goes to its destination.
 pub type Permutation { destinations: Packed, shortcuts: Shortcuts }
   claim is_one_to_one(@destinations)
+  claim @shortcuts.is_legal(@destinations)
 
 // Two are equal if they reorder alike, whatever their spacing and wherever their shortcuts are.
 Permutation is Equal {

@@ -4,13 +4,12 @@
 // none. On any other, the gap from one shortcut to the next is at most the spacing, which bounds a
 // lookup, and at least half of it, which bounds their memory.
 
-import bitset { BitSet }
 import ./mapping { cycle_length, cycle_of, distance, is_one_to_one, walk }
 import ./packed { Packed }
-import ./scout { Scout }
 import ./sparse { SparseMap }
+import ./tour { Tour }
 
-part layout, proofs/gaps, proofs/swapping
+part layout, proofs/gaps, proofs/laying, proofs/swapping
 
 pub type Spacing = Size where it >= 1
 
@@ -21,16 +20,19 @@ pub type Shortcuts { pub readonly spacing: Spacing, previous: SparseMap }
 pub data Lookup { item: Size, steps: Size }
 
 pub fn Shortcuts.new(next: Packed, spacing: Spacing) -> Shortcuts {
-  claim result.spacing == spacing
+  proved require is_one_to_one(next)
+  claim result.spacing == spacing and result.is_legal(next)
 
   var shortcuts = Shortcuts { spacing, previous: SparseMap.new(next.size) }
-  var visited = BitSet.new(), scout = Scout.new(next)
+  var tour: Tour? = Tour.new(next)
+  proof mapping.cycles_start_lowest(next)
   for start in 0..next.size {
-    if not visited.has(start) {
-      shortcuts.lay(next, start, position => {
-        visited.add(position)
-        scout.pass(next, position)
-      })
+    invariant shortcuts.spacing == spacing and shortcuts.is_laid_below(next, start)
+    invariant tour is some(so_far) and so_far.has_cycles_below(next, start)
+
+    if tour is some(so_far) and not so_far.has_passed(start) {
+      proof reaches_stop(shortcuts, next, start)
+      shortcuts.lay(next, start, edit tour)
     }
   }
 
@@ -61,22 +63,22 @@ pub fn Shortcuts.look_back(self, next: Packed, position: Size) -> Lookup {
 // Swaps two entries of the mapping, which splits a cycle or joins two. That cuts only the gaps
 // that the entries are in, so only those are laid again, however long the cycles are.
 pub fn Shortcuts.swap_entries(edit self, edit next: Packed, a: Size, b: Size) {
+  proved require @is_legal(next) and a < next.size and b < next.size
   claim @spacing == old @spacing and next.is_swap_of(old next, a, b)
+  claim @is_legal(next)
 
   gap_starts = [@gap_start(next, a), @gap_start(next, b)]
   next.swap(a, b)
+  proof swap_cuts_two_gaps(self, next, old next, a, b)
 
   // Laying the first gap may take in the second, and remove its shortcut.
+  var no_tour: Tour? = none
   for gap_start in gap_starts {
-    if gap_start is some(start) and @previous.has(start) {
-      @lay(next, start, _ => {})
-    }
+    if gap_start is some(start) and @previous.has(start) { @lay(next, start, edit no_tour) }
   }
 
   // Two short cycles may have become a long one. One that's cut from inside a gap is always short.
-  if gap_starts is [none, none] {
-    @lay(next, a, _ => {})
-  }
+  if gap_starts is [none, none] { @lay(next, a, edit no_tour) }
 }
 
 pub fn Shortcuts.count(self) -> Size { @previous.count() }
@@ -85,24 +87,61 @@ pub fn Shortcuts.memory_bytes(self) -> Int { @previous.memory_bytes() }
 
 // The last shortcut at or before a position, or none if its cycle has none.
 fn Shortcuts.gap_start(self, next: Packed, position: Size) -> Size? {
+  proved require @is_legal(next) and position < next.size
+  claim never panics
+  claim terminates
+  claim if result is some(start) {
+    start == @owner(next, position) and start < next.size
+  } else {
+    @owner(next, position) == -1
+  }
+
+  proof is_in_a_gap(self, next, position)
+  proof reaches_stop(self, next, position)
   var at = position
+  spec var steps = 0
   loop {
+    invariant 0 <= steps < @reach(next, position) and at == walk(next, position, steps)
+    decreases @reach(next, position) - steps
+
     at = next.get(at)
+    spec steps += 1
+    prove at == walk(next, position, steps)
     if @previous.has(at) { return @previous.get(at) }
     if at == position { return none }
   }
 }
 
 // Lays shortcuts from `start` up to the next one that's far enough away to keep, or else all the
-// way around. `start` has to be a shortcut, unless its cycle has none. It calls `visit` with each
-// position that it walks to.
-fn Shortcuts.lay(edit self, next: Packed, start: Size, visit: fn(Size)) {
-  claim @spacing == old @spacing
+// way around. If there's a tour, it passes each position that's walked to.
+fn Shortcuts.lay(edit self, next: Packed, start: Size, edit tour: Tour?) {
+  proved require @can_lay_from(next, start)
+  claim @spacing == old @spacing and @has_mended(old self, next, start)
+  claim if old tour is some(before) and not (old self).holds(start) {
+    tour is some(after) and after.has_added_cycle(before, next, start)
+  }
 
+  spec run = Run { found: self, next, start }
+  spec var steps = 0
+  proof sets_out(run)
+  proof mapping.lap_covers_cycle(next, start)
   var at = start, last = start, gap = 0
   loop {
+    invariant @spacing == old @spacing and @fits(next)
+    invariant run.is_at(self, steps, last, gap) and at == run.at(steps)
+    invariant 0 <= gap <= steps < run.lap() and gap < @spacing and last < next.size
+    invariant last == start or (@ends_full_gap(next, last) and steps - gap >= @spacing)
+    invariant if old tour is some(before) {
+      tour is some(now) and now.has_added_steps(before, next, start, steps)
+    }
+
+    decreases run.lap() - steps
+
+    spec was = self
+    proof mapping.next_step(next, start, steps)
+    proof finds_none_ahead(run, self, steps, last, gap, steps + 1)
+    if edit tour is some(so_far) { so_far.pass(next, at) }
     at = next.get(at)
-    visit(at)
     gap += 1
     if at == start { break }
     if @previous.has(at) {
@@ -110,25 +149,46 @@ fn Shortcuts.lay(edit self, next: Packed, start: Size, visit: fn(Size)) {
       @previous.remove(at)
     } else if gap == @spacing {
       @previous.put(at, last)
+      proof opens_gap(run, self, was, steps, last, gap - 1)
       (last, gap) = (at, 0)
     }
+
+    proof if gap > 0 { widens_gap(run, self, was, steps, last, gap - 1) }
+    spec steps += 1
   }
 
+  spec walked = self
   is_short_cycle = at == start and last == start and gap < @spacing
   if is_short_cycle {
     @previous.remove(start)
-    return
+    proof clears_cycle(run, self, walked, steps, gap - 1)
+  } else if gap >= @min_gap() {
+    @previous.put(at, last)
+    proof closes_gap(run, self, walked, steps, last, gap - 1)
+  } else {
+    middle = @move_back(next, last)
+    spec moved = self
+    proof shares_gap(run, moved, walked, steps, last, gap - 1, @min_gap())
+    @previous.put(at, middle)
+    proof closes_gap(run, self, moved, steps, middle, gap - 1 + @spacing - @min_gap())
   }
-
-  if gap < @min_gap() { last = @move_back(next, last) }
-  @previous.put(at, last)
 }
 
 // Moves a shortcut from the end of a full gap to its middle, and returns where that is.
 fn Shortcuts.move_back(edit self, next: Packed, shortcut: Size) -> Size {
+  proved require @fits(next) and shortcut < next.size and @ends_full_gap(next, shortcut)
+  claim never panics
+  claim result == walk(next, (old @previous).at(shortcut), @min_gap())
+  claim @has_moved(old self, shortcut, result)
+
   earlier = @previous.get(shortcut)
   var middle = earlier
-  for _ in 0..@min_gap() { middle = next.get(middle) }
+  for steps in 0..@min_gap() {
+    invariant middle == walk(next, earlier, steps)
+
+    middle = next.get(middle)
+  }
+
   @previous.remove(shortcut)
   @previous.put(middle, earlier)
   middle

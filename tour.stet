@@ -36,13 +36,7 @@ pub fn Tour.go_around(edit self, next: Packed, start: Size, visit: fn(Int, Int))
   var at = start, steps: Size = 0
   loop {
     invariant steps < cycle_length(next, start) and at == walk(next, start, steps)
-    invariant every other in 0..next.size {
-      @has_passed(other)
-        == ((old self).has_passed(other)
-          or (cycle_of(next, other) == cycle_of(next, start)
-            and distance(next, start, other) < steps))
-    }
-
+    invariant @has_added_steps(old self, next, start, steps)
     decreases cycle_length(next, start) - steps
 
     proof mapping.next_step(next, start, steps)
@@ -51,6 +45,15 @@ pub fn Tour.go_around(edit self, next: Packed, start: Size, visit: fn(Int, Int))
     at = next.get(at)
     steps += 1
     if at == start { return steps }
+  }
+}
+
+pub spec fn Tour.has_added_steps(self, before: Tour, next: Packed, start: Int, steps: Int) -> Bool {
+  every other in 0..next.size {
+    @has_passed(other)
+      == (before.has_passed(other)
+        or (cycle_of(next, other) == cycle_of(next, start)
+          and distance(next, start, other) < steps))
   }
 }
 
