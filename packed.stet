@@ -24,6 +24,7 @@ pub fn width_below(limit: Count) -> Width {
 
 pub fn Packed.zeros(size: Count, width: Width) -> Packed {
   claim result.size == size and result.width == width
+  claim every index in 0..size { result.at(index) == 0 }
 
   Packed { words: List.filled(words_for(size, width), u64(0)), width, size }
 }
@@ -76,6 +77,7 @@ pub fn Packed.swap(edit self, a: Int, b: Int) {
 
 pub spec fn Packed.is_swap_of(self, before: Packed, a: Int, b: Int) -> Bool {
   @size == before.size
+    and @width == before.width
     and 0 <= a < @size
     and 0 <= b < @size
     and @at(a) == before.at(b)

@@ -4,7 +4,7 @@
 pub module
 
 import bitset { BitSet }
-import ./mapping { cycle_length, cycle_of, is_one_to_one, walk }
+import ./mapping { cycle_length, cycle_of, distance, is_one_to_one, walk }
 import ./packed { Packed }
 import ./scout { Scout }
 import ./shortcuts { Shortcuts }
@@ -44,6 +44,7 @@ WrongSize is Shown {
 // An item is known by the position that it starts at, and goes to its destination.
 pub type Permutation { destinations: Packed, shortcuts: Shortcuts }
   claim is_one_to_one(@destinations)
+  claim @destinations.size <= 1 << @destinations.width
   claim @shortcuts.is_legal(@destinations)
 
 // Two are equal if they reorder alike, whatever their spacing and wherever their shortcuts are.
@@ -59,6 +60,8 @@ Permutation is Equal {
 // Item i goes to destinations[i]. Each position below the list's size has to appear exactly once.
 pub fn Permutation.from_list(destinations: [Int], spacing: Spacing = default_spacing) -> Permutation
     fails NotAPermutation {
+  claim never panics
+  claim terminates
   claim if succeeds {
     result.size() == destinations.size
       and result.spacing() == spacing
@@ -155,6 +158,8 @@ pub fn Permutation.from_fn<E>(
 
 // The permutation that leaves every item where it is.
 pub fn Permutation.identity(size: Count, spacing: Spacing = default_spacing) -> Permutation {
+  claim never panics
+  claim terminates
   claim result.size() == size and result.spacing() == spacing
   claim every item in 0..size { result.forward(item) == item }
 
@@ -177,7 +182,12 @@ pub fn Permutation.forward(self, item: Int) -> Size {
 // Which item came to a position.
 pub fn Permutation.backward(self, position: Int) -> Size {
   require 0 <= position < @size()
+  claim never panics
+  claim terminates
   claim result < @size() and @forward(result) == position
+
+  // It reads one packed number for each step, and one for the shortcut.
+  claim if succeeds { Packed.get.calls.size <= @spacing() + 1 }
 
   @shortcuts.look_back(@destinations, position).item
 }
@@ -186,7 +196,9 @@ pub fn Permutation.backward(self, position: Int) -> Size {
 // shortcut.
 pub fn Permutation.backward_steps(self, position: Int) -> Size {
   require 0 <= position < @size()
-  claim result <= @spacing()
+  claim never panics
+  claim terminates
+  claim 1 <= result <= @spacing()
 
   @shortcuts.look_back(@destinations, position).steps
 }
@@ -194,6 +206,8 @@ pub fn Permutation.backward_steps(self, position: Int) -> Size {
 // Sends each of two items where the other one went.
 pub fn Permutation.swap(edit self, a: Int, b: Int) {
   require 0 <= a < @size(), 0 <= b < @size()
+  claim never panics
+  claim terminates
   claim @size() == (old self).size() and @spacing() == (old self).spacing()
   claim @forward(a) == (old self).forward(b) and @forward(b) == (old self).forward(a)
   claim every item in 0..@size() {
@@ -205,6 +219,8 @@ pub fn Permutation.swap(edit self, a: Int, b: Int) {
 
 // Composes two reorderings: this one first, and then `second`. The result has this one's spacing.
 pub fn Permutation.then(self, second: Permutation) -> Permutation fails WrongSize {
+  claim never panics
+  claim terminates
   claim fails == (second.size() != @size())
   claim if succeeds {
     result.size() == @size()
@@ -221,6 +237,8 @@ pub fn Permutation.then(self, second: Permutation) -> Permutation fails WrongSiz
 // Rearranges a list in place, so that the item at i ends up at forward(i). No item is copied, and
 // it needs about two bits of scratch space for each.
 pub fn Permutation.apply<T: Any>(self, edit items: [T]) fails WrongSize {
+  claim never panics
+  claim terminates
   claim fails == (items.size != @size())
   claim if fails { identical(items, old items) }
   claim if succeeds {
@@ -240,6 +258,7 @@ pub fn Permutation.apply<T: Any>(self, edit items: [T]) fails WrongSize {
     // Each item in turn waits at `start`, and is swapped from there to its destination.
     var item: Size = start
     loop {
+      invariant cycle_of(@destinations, item) == cycle_of(@destinations, start)
       invariant has_cycle_up_to(moved, @destinations, start, item)
       invariant identical(items[start], (old items)[item])
       invariant every i in 0..@size() {
@@ -247,6 +266,9 @@ pub fn Permutation.apply<T: Any>(self, edit items: [T]) fails WrongSize {
           or identical(items[if moved.has(i) { @destinations.at(i) } else { i }], (old items)[i])
       }
 
+      decreases @size() - distance(@destinations, start, item)
+
+      proof mapping.gets_further(@destinations, start, item)
       moved.add(item)
       scout.pass(@destinations, item)
       item = @forward(item)
@@ -258,6 +280,8 @@ pub fn Permutation.apply<T: Any>(self, edit items: [T]) fails WrongSize {
 
 // The opposite of apply: the item at forward(i) ends up at i.
 pub fn Permutation.undo<T: Any>(self, edit items: [T]) fails WrongSize {
+  claim never panics
+  claim terminates
   claim fails == (items.size != @size())
   claim if fails { identical(items, old items) }
   claim if succeeds {
@@ -277,6 +301,7 @@ pub fn Permutation.undo<T: Any>(self, edit items: [T]) fails WrongSize {
     // The item from `start` is passed along the cycle, and each of the others moves back past it.
     var at: Size = start
     loop {
+      invariant cycle_of(@destinations, at) == cycle_of(@destinations, start)
       invariant has_cycle_up_to(filled, @destinations, start, at)
       invariant identical(items[at], (old items)[start])
       invariant every i in 0..@size() {
@@ -284,6 +309,9 @@ pub fn Permutation.undo<T: Any>(self, edit items: [T]) fails WrongSize {
           or identical(items[i], (old items)[if filled.has(i) { @destinations.at(i) } else { i }])
       }
 
+      decreases @size() - distance(@destinations, start, at)
+
+      proof mapping.gets_further(@destinations, start, at)
       filled.add(at)
       scout.pass(@destinations, at)
       following = @forward(at)
@@ -321,6 +349,8 @@ pub fn Permutation.cycle_from(self, start: Int) -> List<Int> {
 // Every cycle, including those of one item. Each starts at its lowest position, and they're in
 // order of those. That takes at least 64 bits for each item, which each_cycle avoids.
 pub fn Permutation.cycles(self) -> List<List<Int>> {
+  claim never panics
+  claim terminates
   claim every position in 0..@size() { result.sum(cycle => cycle.count_of(position)) == 1 }
   claim every cycle in result { @is_cycle_from_lowest(cycle) }
   claim every i in 1..result.size {
@@ -427,7 +457,7 @@ fn Permutation.check_size(self, size: Size) {
 }
 
 fn with_shortcuts(take destinations: Packed, spacing: Spacing) -> Permutation {
-  proved require is_one_to_one(destinations)
+  proved require is_one_to_one(destinations) and destinations.size <= 1 << destinations.width
   claim identical(result.destinations, old destinations) and result.spacing() == spacing
 
   laid = Shortcuts.new(destinations, spacing)

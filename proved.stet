@@ -2,10 +2,10 @@
 
 import ./permutation { Permutation }
 
-// `backward` claims the other direction for itself. That it returns at all is only tested.
+// `backward` claims the other direction for itself.
 pub proof fn backward_undoes_forward(order: Permutation, item: Size) {
   require item < order.size()
-  claim if order.backward(order.forward(item)) returns found { found == item }
+  claim order.backward(order.forward(item)) == item
 }
 
 // No two items go to the same position, so neither can overwrite the other.
@@ -45,6 +45,8 @@ pub fn apply_loses_nothing(order: Permutation, edit numbers: [Int]) {
 
 // each_cycle's own claims are about its helper's calls. This is what a closure really gets.
 pub fn outlines(order: Permutation) -> List<(Int, Int)> {
+  claim never panics
+  claim terminates
   claim every (start, length) in result {
     start == order.cycle_start(start) and length == order.cycle_length(start)
   }

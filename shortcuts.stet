@@ -21,6 +21,8 @@ pub data Lookup { item: Size, steps: Size }
 
 pub fn Shortcuts.new(next: Packed, spacing: Spacing) -> Shortcuts {
   proved require is_one_to_one(next)
+  claim never panics
+  claim terminates
   claim result.spacing == spacing and result.is_legal(next)
 
   var shortcuts = Shortcuts { spacing, previous: SparseMap.new(next.size) }
@@ -28,7 +30,7 @@ pub fn Shortcuts.new(next: Packed, spacing: Spacing) -> Shortcuts {
   proof mapping.cycles_start_lowest(next)
   for start in 0..next.size {
     invariant shortcuts.spacing == spacing and shortcuts.is_laid_below(next, start)
-    invariant tour is some(so_far) and so_far.has_cycles_below(next, start)
+    invariant tour is some(so_far) and so_far.is_for(next) and so_far.has_cycles_below(next, start)
 
     if tour is some(so_far) and not so_far.has_passed(start) {
       proof reaches_stop(shortcuts, next, start)
@@ -42,11 +44,30 @@ pub fn Shortcuts.new(next: Packed, spacing: Spacing) -> Shortcuts {
 // Walks forward to the first shortcut, which leads back to before `position`, and then walks
 // forward again. The two walks add up to one gap.
 pub fn Shortcuts.look_back(self, next: Packed, position: Size) -> Lookup {
+  proved require @is_legal(next) and position < next.size
+  claim never panics
   claim result.item < next.size and next.at(result.item) == position
   claim 1 <= result.steps <= @spacing
 
+  // `steps` is a true count: each read of a packed number is a step, or else the one shortcut.
+  claim SparseMap.get.calls.size <= 1
+  claim Packed.get.calls.size == result.steps + SparseMap.get.calls.size
+
+  spec item = walk(next, position, cycle_length(next, position) - 1)
+  proof mapping.walk_comes_back(next, position)
+  proof is_in_a_gap(self, next, item)
+  proof reaches_stop(self, next, item)
+  spec (owner, jump) = (@owner(next, item), @reach(next, item))
   var at = position, has_jumped = false
   for steps in 1..=@spacing {
+    invariant SparseMap.get.calls.size == Int(has_jumped)
+    invariant Packed.get.calls.size == steps - 1 + Int(has_jumped)
+    invariant if has_jumped {
+      owner >= 0 and jump < steps <= @reach(next, owner) and at == walk(next, owner, steps - jump)
+    } else {
+      steps <= jump and at == walk(next, item, steps)
+    }
+
     if not has_jumped and @previous.has(at) {
       at = @previous.get(at)
       has_jumped = true
@@ -64,6 +85,7 @@ pub fn Shortcuts.look_back(self, next: Packed, position: Size) -> Lookup {
 // that the entries are in, so only those are laid again, however long the cycles are.
 pub fn Shortcuts.swap_entries(edit self, edit next: Packed, a: Size, b: Size) {
   proved require @is_legal(next) and a < next.size and b < next.size
+  claim never panics
   claim @spacing == old @spacing and next.is_swap_of(old next, a, b)
   claim @is_legal(next)
 
@@ -116,6 +138,10 @@ fn Shortcuts.gap_start(self, next: Packed, position: Size) -> Size? {
 // way around. If there's a tour, it passes each position that's walked to.
 fn Shortcuts.lay(edit self, next: Packed, start: Size, edit tour: Tour?) {
   proved require @can_lay_from(next, start)
+  proved require if tour is some(so_far) { so_far.is_for(next) }
+  claim never panics
+  claim terminates
+  claim if tour is some(so_far) { so_far.is_for(next) }
   claim @spacing == old @spacing and @has_mended(old self, next, start)
   claim if old tour is some(before) and not (old self).holds(start) {
     tour is some(after) and after.has_added_cycle(before, next, start)
@@ -131,6 +157,7 @@ fn Shortcuts.lay(edit self, next: Packed, start: Size, edit tour: Tour?) {
     invariant run.is_at(self, steps, last, gap) and at == run.at(steps)
     invariant 0 <= gap <= steps < run.lap() and gap < @spacing and last < next.size
     invariant last == start or (@ends_full_gap(next, last) and steps - gap >= @spacing)
+    invariant if tour is some(so_far) { so_far.is_for(next) }
     invariant if old tour is some(before) {
       tour is some(now) and now.has_added_steps(before, next, start, steps)
     }

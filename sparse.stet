@@ -60,6 +60,7 @@ pub fn SparseMap.get(self, key: Size) -> Size {
   require key < @keys.limit, @has(key)
   claim never panics
   claim result == @at(key)
+  claim Packed.get.calls.size == 1
 
   proof slot_exists(@keys, key)
   @blocks[key / block_size].get(@index_in_block(key))

@@ -8,15 +8,21 @@ import ./scout { Scout }
 pub type Tour { visited: BitSet, scout: Scout }
 
 pub fn Tour.new(next: Packed) -> Tour {
+  proved require is_one_to_one(next)
+  claim result.is_for(next)
   claim every position in 0..next.size { not result.has_passed(position) }
 
   Tour { visited: BitSet.new(), scout: Scout.new(next) }
 }
 
+pub spec fn Tour.is_for(self, next: Packed) -> Bool { @scout.is_for(next) }
+
 pub inline fn Tour.has_passed(self, position: Int) -> Bool { @visited.has(position) }
 
 // A walk calls this once for each position of a cycle, in order.
 pub inline fn Tour.pass(edit self, next: Packed, position: Size) {
+  proved require @is_for(next) and position < next.size
+  claim @is_for(next)
   claim every other in 0..next.size {
     @has_passed(other) == (other == position or (old self).has_passed(other))
   }
@@ -28,7 +34,8 @@ pub inline fn Tour.pass(edit self, next: Packed, position: Size) {
 // Passes the whole cycle of `start`, and returns its length. It calls `visit` with each position,
 // after the number of steps that led there.
 pub fn Tour.go_around(edit self, next: Packed, start: Size, visit: fn(Int, Int)) -> Size {
-  proved require is_one_to_one(next) and start < next.size
+  proved require is_one_to_one(next) and @is_for(next) and start < next.size
+  claim @is_for(next)
   claim result == cycle_length(next, start)
   claim @has_added_cycle(old self, next, start)
 
@@ -36,7 +43,7 @@ pub fn Tour.go_around(edit self, next: Packed, start: Size, visit: fn(Int, Int))
   var at = start, steps: Size = 0
   loop {
     invariant steps < cycle_length(next, start) and at == walk(next, start, steps)
-    invariant @has_added_steps(old self, next, start, steps)
+    invariant @is_for(next) and @has_added_steps(old self, next, start, steps)
     decreases cycle_length(next, start) - steps
 
     proof mapping.next_step(next, start, steps)

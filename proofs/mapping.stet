@@ -148,6 +148,18 @@ pub proof fn next_step(next: Packed, start: Int, steps: Int) {
   walk_stays_on_cycle(next, start, steps + 1)
 }
 
+pub proof fn gets_further(next: Packed, start: Int, at: Int) {
+  require is_one_to_one(next), 0 <= start < next.size, 0 <= at < next.size
+  require cycle_of(next, at) == cycle_of(next, start)
+  claim cycle_of(next, next.at(at)) == cycle_of(next, start)
+    and distance(next, start, at) < next.size
+  claim next.at(at) == start or distance(next, start, next.at(at)) == distance(next, start, at) + 1
+
+  reaches_whole_cycle(next, start, at)
+  next_step(next, start, distance(next, start, at))
+  if next.at(at) != start { distance_of_walk(next, start, distance(next, start, at) + 1) }
+}
+
 pub proof fn lap_covers_cycle(next: Packed, start: Int) {
   require is_one_to_one(next), 0 <= start < next.size
   claim 1 <= cycle_length(next, start) <= next.size

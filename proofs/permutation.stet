@@ -19,7 +19,7 @@ proof fn lap_is_a_cycle(order: Permutation, start: Int, lap: [Int]) {
   prove every i, position in lap {
     0 <= position < next.size
       and cycle_of(next, position) == start
-      and mapping.distance(next, start, position) == i
+      and distance(next, start, position) == i
   } by {
     mapping.next_step(next, start, i)
   }
@@ -28,7 +28,7 @@ proof fn lap_is_a_cycle(order: Permutation, start: Int, lap: [Int]) {
     lap.count_of(position) == Int(cycle_of(next, position) == start)
   } by {
     if cycle_of(next, position) == start { mapping.reaches_whole_cycle(next, start, position) }
-    counts_only_place(lap, position, mapping.distance(next, start, position))
+    counts_only_place(lap, position, distance(next, start, position))
   }
 }
 
