@@ -25,6 +25,11 @@ pub spec fn cycle_length(next: Packed, position: Int) -> Int {
   first_arrival(next, position, position, 1)
 }
 
+// How many positions are on cycles of at least this length.
+pub spec fn on_long_cycles(next: Packed, length: Int) -> Int {
+  range_list(0, next.size).count(position => cycle_length(next, position) >= length)
+}
+
 // The fewest steps from one position to another on its cycle.
 pub spec fn distance(next: Packed, start: Int, end: Int) -> Int {
   opaque

@@ -433,7 +433,36 @@ pub fn Permutation.each_cycle<E>(self, visit: fn(Size, Size) fails E) fails E {
   }
 }
 
-pub fn Permutation.shortcut_count(self) -> Size { @shortcuts.count() }
+pub fn Permutation.shortcut_count(self) -> Size {
+  spec on_long_cycles =
+    range_list(0, @size()).count(position => @cycle_length(position) >= @spacing())
+
+  claim never panics
+  claim result == range_list(0, @size()).count(position => @has_shortcut(position))
+  claim on_long_cycles <= result * @spacing() <= 2 * on_long_cycles
+
+  proof shortcuts.bounds_count(@shortcuts, @destinations)
+  @shortcuts.count()
+}
+
+pub spec fn Permutation.has_shortcut(self, position: Int) -> Bool { @shortcuts.holds(position) }
+
+// A cycle that's shorter than the spacing has no shortcuts.
+pub proof fn short_cycles_have_no_shortcuts(order: Permutation, position: Int) {
+  require 0 <= position < order.size(), order.cycle_length(position) < order.spacing()
+  claim not order.has_shortcut(position)
+
+  shortcuts.short_cycles_have_none(order.shortcuts, order.destinations, position)
+}
+
+// Whatever swaps made a permutation, it has at most twice the shortcuts of any that's equal to it
+// and has its spacing, such as a new one.
+pub proof fn swaps_at_most_double_the_shortcuts(swapped: Permutation, fresh: Permutation) {
+  require swapped == fresh, swapped.spacing() == fresh.spacing()
+  claim swapped.shortcut_count() <= 2 * fresh.shortcut_count()
+
+  mapping.equal_mappings_count_alike(swapped.destinations, fresh.destinations, fresh.spacing())
+}
 
 // About how much the mapping and its shortcuts take, leaving out the allocator's spare room.
 pub fn Permutation.memory_bytes(self) -> Int {

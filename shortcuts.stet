@@ -9,7 +9,7 @@ import ./packed { Packed }
 import ./sparse { SparseMap }
 import ./tour { Tour }
 
-part layout, proofs/gaps, proofs/laying, proofs/swapping
+part layout, proofs/counting, proofs/gaps, proofs/laying, proofs/swapping
 
 pub type Spacing = Size where it >= 1
 

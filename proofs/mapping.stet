@@ -179,6 +179,31 @@ pub proof fn swap_keeps_one_to_one(next: Packed, was: Packed, a: Int, b: Int) {
   claim is_one_to_one(next)
 }
 
+pub proof fn equal_mappings_count_alike(a: Packed, b: Packed, length: Int) {
+  require is_one_to_one(a), is_one_to_one(b), a.size == b.size
+  require every item in 0..a.size { a.at(item) == b.at(item) }
+  claim on_long_cycles(a, length) == on_long_cycles(b, length)
+
+  prove every position in 0..a.size { cycle_length(a, position) == cycle_length(b, position) } by {
+    walk_comes_back(a, position)
+    walk_comes_back(b, position)
+    equal_mappings_walk_alike(
+      a,
+      b,
+      position,
+      min(cycle_length(a, position), cycle_length(b, position)),
+    )
+  }
+}
+
+proof fn equal_mappings_walk_alike(a: Packed, b: Packed, start: Int, steps: Int) {
+  require is_one_to_one(a), 0 <= start < a.size
+  require every item in 0..a.size { a.at(item) == b.at(item) }
+  claim walk(a, start, steps) == walk(b, start, steps)
+
+  if steps > 0 { equal_mappings_walk_alike(a, b, start, steps - 1) }
+}
+
 proof fn steps_meet(next: Packed, a: Int, b: Int) {
   require is_one_to_one(next), 0 <= a < next.size, 0 <= b < next.size, next.at(a) == next.at(b)
   claim a == b
