@@ -186,6 +186,31 @@ test "shortcuts don't pile up over many swaps" {
   expect_sound(order, list, 16)
 }
 
+test "swaps of near neighbors on a long cycle stay within the limits, at wide spacings" {
+  spacing = each(15, 16, 33, 100)
+  var rng = random.new(4), list = rotation(20 * spacing)
+  var order = Permutation.from_list(list, spacing)
+  for _ in 0..40 {
+    a = rng.below(list.size)
+    b = (a + rng.below(2 * spacing)) % list.size
+    order.swap(a, b)
+    list.swap(a, b)
+    expect_sound(order, list, spacing)
+  }
+}
+
+fn swap_cheaply(edit order: Permutation, a: Int, b: Int) {
+  require 0 <= a < order.size(), 0 <= b < order.size()
+  tested claim Packed.get.calls.size <= 8 * ((old order).spacing() + 1)
+
+  order.swap(a, b)
+}
+
+test "a swap reads a few gaps, however long its cycles are" {
+  var rng = random.new(5), order = Permutation.from_list(rotation(3000), each(1, 5, 16))
+  for _ in 0..20 { swap_cheaply(edit order, rng.below(3000), rng.below(3000)) }
+}
+
 test "composing applies the first reordering first" {
   (turn, flip) = (Permutation.from_list([1, 2, 0]), Permutation.from_list([1, 0, 2]))
   expect turn.then(flip).to_list() == [0, 2, 1]
@@ -217,6 +242,15 @@ test "equality looks at the reordering alone" {
   expect swapped != Permutation.identity(20, 3)
   expect swapped == Permutation.from_list(swapped.to_list(), 7)
   expect Permutation.identity(2) != Permutation.identity(3)
+}
+
+test "two small permutations are equal just when their lists are" {
+  lists = counting(5).flat_map(size => all_orders(size))
+  for a in lists {
+    for b in lists {
+      expect (Permutation.from_list(a, 1) == Permutation.from_list(b, 3)) == (a == b)
+    }
+  }
 }
 
 test "cycles are listed from their lowest positions" {

@@ -93,6 +93,28 @@ test "every join of two cycles with up to three gaps and two leaves a legal layo
   }
 }
 
+// At these spacings there are too many layouts to try them all, so each gap is one of the two
+// shortest or the longest.
+fn extreme_layouts(spacing: Int, max_gaps: Int) -> List<Layout> {
+  layouts(spacing, max_gaps)
+    .filter(cycle => cycle.gaps.all(gap => gap <= spacing.ceil_div(2) + 1 or gap == spacing))
+}
+
+test "splits leave a legal layout at the default spacing, and an odd one beside it" {
+  set_time_limit(120s)
+  spacing = each(16, 17)
+  for cycle in extreme_layouts(spacing, 3) { expect_swaps_stay_legal([cycle], spacing) }
+}
+
+test "joins leave a legal layout at the default spacing, and an odd one beside it" {
+  set_time_limit(120s)
+  spacing = each(16, 17)
+  cycles = extreme_layouts(spacing, 2)
+  for first in cycles {
+    for second in cycles { expect_swaps_stay_legal([first, second], spacing) }
+  }
+}
+
 test "the check refuses a gap that's too long or too short, and a shortcut on a short cycle" {
   gaps: List<Int> = each([5, 4], [4, 1], [3])
   (list, _, shortcuts) = build([Layout { length: gaps.sum(), gaps }], 4)
