@@ -175,6 +175,8 @@ pub fn Permutation.spacing(self) -> Spacing { @shortcuts.spacing }
 // Where an item went.
 pub fn Permutation.forward(self, item: Int) -> Size {
   require 0 <= item < @size()
+  claim never panics
+  claim result == @destinations.at(item)
 
   @destinations.get(item)
 }
@@ -230,7 +232,16 @@ pub fn Permutation.then(self, second: Permutation) -> Permutation fails WrongSiz
 
   @check_size(second.size())
   var destinations = Packed.zeros(@size(), @destinations.width)
-  for item in 0..@size() { destinations.set(item, second.forward(@forward(item))) }
+  for item in 0..@size() {
+    invariant destinations.size == @size() and destinations.width == @destinations.width
+    invariant every earlier in 0..item {
+      destinations.at(earlier) == second.destinations.at(@destinations.at(earlier))
+    }
+
+    destinations.set(item, second.forward(@forward(item)))
+  }
+
+  proof mapping.composing_keeps_one_to_one(destinations, @destinations, second.destinations)
   with_shortcuts(destinations, @spacing())
 }
 
@@ -471,6 +482,7 @@ pub fn Permutation.memory_bytes(self) -> Int {
 
 // The list that from_list would take. It has 64 bits for each item.
 pub fn Permutation.to_list(self) -> List<Int> {
+  claim never panics
   claim result.size == @size() and every item, position in result { position == @forward(item) }
 
   List<Int>.filled_by(@size(), item => @forward(item))
@@ -488,6 +500,7 @@ fn Permutation.check_size(self, size: Size) {
 fn with_shortcuts(take destinations: Packed, spacing: Spacing) -> Permutation {
   proved require is_one_to_one(destinations) and destinations.size <= 1 << destinations.width
   claim identical(result.destinations, old destinations) and result.spacing() == spacing
+  claim every item in 0..result.size() { result.forward(item) == destinations.at(item) }
 
   laid = Shortcuts.new(destinations, spacing)
   Permutation { destinations, shortcuts: laid }

@@ -1,6 +1,6 @@
 // Laws about several calls. This file is only here for its proofs, and users can't import it.
 
-import ./permutation { Permutation }
+import ./permutation { Permutation, Spacing }
 
 // `backward` claims the other direction for itself.
 pub proof fn backward_undoes_forward(order: Permutation, item: Size) {
@@ -12,6 +12,30 @@ pub proof fn backward_undoes_forward(order: Permutation, item: Size) {
 pub proof fn no_position_is_shared(order: Permutation, a: Size, b: Size) {
   require a < b < order.size()
   claim order.forward(a) != order.forward(b)
+}
+
+// A list that has each position once is never refused.
+pub proof fn accepts_every_permutation(list: [Int], spacing: Spacing) {
+  require every i, position in list {
+    0 <= position < list.size and every j in 0..i { list[j] != position }
+  }
+
+  claim Permutation.from_list(list, spacing) succeeds
+
+  pigeonhole_in_range(list, position => position, 0, list.size)
+}
+
+// The main promise, from the caller's side: whatever was swapped, the item is found in time.
+pub fn finds_item_after_swaps(edit order: Permutation, swaps: [(Size, Size)], item: Size) -> Bool {
+  require item < order.size(), every (a, b) in swaps { a < order.size() and b < order.size() }
+  claim never panics
+  claim terminates
+  claim result
+
+  spacing = order.spacing()
+  for (a, b) in swaps { order.swap(a, b) }
+  position = order.forward(item)
+  order.backward(position) == item and order.backward_steps(position) <= spacing
 }
 
 pub fn apply_then_undo(order: Permutation, edit names: [Text]) {

@@ -179,6 +179,15 @@ pub proof fn swap_keeps_one_to_one(next: Packed, was: Packed, a: Int, b: Int) {
   claim is_one_to_one(next)
 }
 
+pub proof fn composing_keeps_one_to_one(both: Packed, first: Packed, second: Packed) {
+  require is_one_to_one(first),
+    is_one_to_one(second),
+    both.size == first.size,
+    first.size == second.size
+  require every item in 0..both.size { both.at(item) == second.at(first.at(item)) }
+  claim is_one_to_one(both)
+}
+
 pub proof fn equal_mappings_count_alike(a: Packed, b: Packed, length: Int) {
   require is_one_to_one(a), is_one_to_one(b), a.size == b.size
   require every item in 0..a.size { a.at(item) == b.at(item) }
