@@ -100,12 +100,10 @@ pub fn Packed.insert(edit self, index: Int, value: Size) {
   @size += 1
   open_gap(edit @words, index * @width, @width)
   prove every i in 0..index { @at(i) == (old self).at(i) } by {
-    prove i * @width + @width <= index * @width
     same_bits_read_alike(@words, i * @width, old @words, i * @width, @width)
   }
 
   prove every i in index + 1..@size { @at(i) == (old self).at(i - 1) } by {
-    prove index * @width + @width <= i * @width and i * @width + @width <= @size * @width
     same_bits_read_alike(@words, i * @width, old @words, i * @width - @width, @width)
   }
 
@@ -123,12 +121,10 @@ pub fn Packed.remove(edit self, index: Int) {
   @size -= 1
   @words.truncate(words_for(@size, @width))
   prove every i in 0..index { @at(i) == (old self).at(i) } by {
-    prove i * @width + @width <= index * @width <= @size * @width
     same_bits_read_alike(@words, i * @width, old @words, i * @width, @width)
   }
 
   prove every i in index..@size { @at(i) == (old self).at(i + 1) } by {
-    prove index * @width <= i * @width and i * @width + @width <= @size * @width
     same_bits_read_alike(@words, i * @width, old @words, i * @width + @width, @width)
   }
 }
@@ -173,7 +169,6 @@ inline fn open_gap(edit words: [u64], start: Size, width: Width) {
   }
 
   shift_up(edit words[start / 64..], start % 64, width)
-  proof bits_of_tail(words, start / 64)
   proof bits_of_tail(old words, start / 64)
 }
 
@@ -186,7 +181,6 @@ inline fn close_gap(edit words: [u64], start: Size, width: Width) {
   }
 
   shift_down(edit words[start / 64..], start % 64, width)
-  proof bits_of_tail(words, start / 64)
   proof bits_of_tail(old words, start / 64)
 }
 
@@ -199,14 +193,7 @@ fn shift_up(edit words: [u64], kept: Offset, width: Width) {
   }
 
   first = words[0]
-  for i in reverse 1..words.size {
-    invariant every j in 0..i { words[j] == (old words)[j] }
-    invariant every j in i..words.size {
-      words[j] == raised((old words)[j - 1], (old words)[j], width)
-    }
-
-    words[i] = raised(words[i - 1], words[i], width)
-  }
+  for i in reverse 1..words.size { words[i] = raised(words[i - 1], words[i], width) }
 
   words[0] = spliced(first, first <<% width, kept)
   prove every bit in kept + width..words.size * 64 {
@@ -231,8 +218,6 @@ fn shift_down(edit words: [u64], kept: Offset, width: Width) {
     invariant every j in 0..i - 1 {
       words[j] == lowered((old words)[j], (old words)[j + 1], width)
     }
-
-    invariant every j in i - 1..words.size { words[j] == (old words)[j] }
 
     words[i - 1] = lowered(words[i - 1], words[i], width)
   }

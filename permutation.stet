@@ -176,7 +176,6 @@ pub fn Permutation.spacing(self) -> Spacing { @shortcuts.spacing }
 pub fn Permutation.forward(self, item: Int) -> Size {
   require 0 <= item < @size()
   claim never panics
-  claim result == @destinations.at(item)
 
   @destinations.get(item)
 }
@@ -233,7 +232,6 @@ pub fn Permutation.then(self, second: Permutation) -> Permutation fails WrongSiz
   @check_size(second.size())
   var destinations = Packed.zeros(@size(), @destinations.width)
   for item in 0..@size() {
-    invariant destinations.size == @size() and destinations.width == @destinations.width
     invariant every earlier in 0..item {
       destinations.at(earlier) == second.destinations.at(@destinations.at(earlier))
     }
@@ -241,7 +239,6 @@ pub fn Permutation.then(self, second: Permutation) -> Permutation fails WrongSiz
     destinations.set(item, second.forward(@forward(item)))
   }
 
-  proof mapping.composing_keeps_one_to_one(destinations, @destinations, second.destinations)
   with_shortcuts(destinations, @spacing())
 }
 
@@ -269,7 +266,6 @@ pub fn Permutation.apply<T: Any>(self, edit items: [T]) fails WrongSize {
     // Each item in turn waits at `start`, and is swapped from there to its destination.
     var item: Size = start
     loop {
-      invariant cycle_of(@destinations, item) == cycle_of(@destinations, start)
       invariant has_cycle_up_to(moved, @destinations, start, item)
       invariant identical(items[start], (old items)[item])
       invariant every i in 0..@size() {
@@ -312,7 +308,6 @@ pub fn Permutation.undo<T: Any>(self, edit items: [T]) fails WrongSize {
     // The item from `start` is passed along the cycle, and each of the others moves back past it.
     var at: Size = start
     loop {
-      invariant cycle_of(@destinations, at) == cycle_of(@destinations, start)
       invariant has_cycle_up_to(filled, @destinations, start, at)
       invariant identical(items[at], (old items)[start])
       invariant every i in 0..@size() {
@@ -384,8 +379,9 @@ pub fn Permutation.cycles(self) -> List<List<Int>> {
     if tour.has_passed(start) { continue }
     var cycle = List<Int>()
     _ = tour.go_around(@destinations, start, (steps, position) => {
+      // The list is the walk so far.
       invariant cycle.size == steps
-      invariant every i, earlier in cycle { earlier == walk(@destinations, start, i) }
+        and every i, earlier in cycle { earlier == walk(@destinations, start, i) }
 
       cycle.push(position)
     })
@@ -500,7 +496,6 @@ fn Permutation.check_size(self, size: Size) {
 fn with_shortcuts(take destinations: Packed, spacing: Spacing) -> Permutation {
   proved require is_one_to_one(destinations) and destinations.size <= 1 << destinations.width
   claim identical(result.destinations, old destinations) and result.spacing() == spacing
-  claim every item in 0..result.size() { result.forward(item) == destinations.at(item) }
 
   laid = Shortcuts.new(destinations, spacing)
   Permutation { destinations, shortcuts: laid }

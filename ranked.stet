@@ -45,7 +45,6 @@ pub inline fn RankedSet.toggle(edit self, position: Size) {
     (@holds(other) == (old self).holds(other)) == (other != position)
   }
 
-  proof flips_one_bit(@words[position / 64], position % 64)
   @words[position / 64] ^= u64(1) << (position % 64)
 }
 

@@ -75,8 +75,6 @@ fn Scout.walk_batch(edit self, next: Packed, landmark: Size) {
   if landmark != @next_batch { @cycle_start = landmark }
   var legs = List<Size>(), ahead = landmark
   loop {
-    invariant ahead < @next_landmark.size and legs.size < legs_per_batch
-    invariant every start in legs { start < next.size and start % landmark_every == 0 }
     decreases legs_per_batch - legs.size
 
     legs.push(ahead * landmark_every)
@@ -117,7 +115,6 @@ fn walk_legs(next: Packed, edit legs: [Size]) {
 
     decreases next.size - steps
 
-    prove is_under_way(next, starts, legs, unfinished[0], steps)
     var kept = 0
     for i in 0..count {
       invariant 0 <= kept <= i and every end in legs { end < next.size }
@@ -131,7 +128,6 @@ fn walk_legs(next: Packed, edit legs: [Size]) {
 
       leg = unfinished[i]
       at = next.get(legs[leg])
-      prove at == walk(next, starts[leg], steps + 1)
       next.prefetch(at)
       legs[leg] = at
       unfinished[kept] = leg

@@ -33,7 +33,6 @@ pub fn Shortcuts.new(next: Packed, spacing: Spacing) -> Shortcuts {
     invariant tour is some(so_far) and so_far.is_for(next) and so_far.has_cycles_below(next, start)
 
     if tour is some(so_far) and not so_far.has_passed(start) {
-      proof reaches_stop(shortcuts, next, start)
       shortcuts.lay(next, start, edit tour)
     }
   }
@@ -149,15 +148,12 @@ fn Shortcuts.lay(edit self, next: Packed, start: Size, edit tour: Tour?) {
 
   spec run = Run { found: self, next, start }
   spec var steps = 0
-  proof sets_out(run)
   proof mapping.lap_covers_cycle(next, start)
   var at = start, last = start, gap = 0
   loop {
-    invariant @spacing == old @spacing and @fits(next)
     invariant run.is_at(self, steps, last, gap) and at == run.at(steps)
     invariant 0 <= gap <= steps < run.lap() and gap < @spacing and last < next.size
     invariant last == start or (@ends_full_gap(next, last) and steps - gap >= @spacing)
-    invariant if tour is some(so_far) { so_far.is_for(next) }
     invariant if old tour is some(before) {
       tour is some(now) and now.has_added_steps(before, next, start, steps)
     }

@@ -24,9 +24,6 @@ pub fn SparseMap.new(limit: Count) -> SparseMap {
 
   keys = RankedSet.new(limit)
   blocks = List.filled(limit.ceil_div(block_size), Packed.zeros(0, packed.width_below(limit)))
-  prove every block in 0..blocks.size { keys_in_block(keys, block) == 0 } by {
-    ranked.counts_nothing(keys, block * block_size, block_end(keys, block))
-  }
 
   SparseMap { keys, blocks }
 }
@@ -62,7 +59,6 @@ pub fn SparseMap.get(self, key: Size) -> Size {
   claim result == @at(key)
   claim Packed.get.calls.size == 1
 
-  proof slot_exists(@keys, key)
   @blocks[key / block_size].get(@index_in_block(key))
 }
 
@@ -72,7 +68,6 @@ pub fn SparseMap.put(edit self, key: Size, value: Size) {
   claim @holds(key) and @at(key) == value
   claim @is_same_except(old self, key)
 
-  proof slot_exists(@keys, key)
   proof slots_are_in_order(@keys, key)
   index = @index_in_block(key)
   if @has(key) {
@@ -92,7 +87,6 @@ pub fn SparseMap.remove(edit self, key: Size) {
   claim @is_same_except(old self, key)
 
   if not @has(key) { return }
-  proof slot_exists(@keys, key)
   proof slots_are_in_order(@keys, key)
   index = @index_in_block(key)
   @blocks[key / block_size].remove(index)
@@ -103,7 +97,6 @@ pub fn SparseMap.remove(edit self, key: Size) {
 pub fn SparseMap.count(self) -> Size {
   claim result == range_list(0, @keys.limit).count(key => @holds(key))
 
-  proof ranked.counts_each_once(@keys, @keys.limit)
   @keys.count_in(0, @keys.limit)
 }
 

@@ -29,13 +29,7 @@ pub proof fn bounds_count(layout: Shortcuts, next: Packed) {
     is_in_a_gap(layout, next, position)
   }
 
-  count_same(
-    range_list(0, next.size),
-    position => 1 <= layout.layer(next, position) <= layout.spacing,
-    position => cycle_length(next, position) >= layout.spacing,
-  )
   adds_layers(layout, next, layout.spacing)
-  prove layout.total(next) * layout.spacing <= layout.total(next) * (2 * layout.min_gap())
 }
 
 proof fn adds_layers(layout: Shortcuts, next: Packed, layers: Int) {
@@ -78,14 +72,12 @@ proof fn layer_is_no_larger(layout: Shortcuts, next: Packed, layer: Int) {
   shortcuts = range_list(0, next.size).filter(position => layout.holds(position))
   prove every member in members { shortcuts.has(walk(next, member, layer)) } by {
     is_legal_at(layout, next, member)
-    prove layout.holds(walk(next, member, layer))
     prove range_list(0, next.size)[walk(next, member, layer)] == walk(next, member, layer)
   }
 
   prove every a in members {
     every b in members { a == b or walk(next, a, layer) != walk(next, b, layer) }
   } by {
-    is_legal_at(layout, next, a)
     mapping.walks_meet(next, a, layer, b, layer)
   }
 

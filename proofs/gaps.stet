@@ -16,7 +16,6 @@ proof fn reaches_stop(layout: Shortcuts, next: Packed, start: Int) {
     not layout.holds(walk(next, start, steps)) and walk(next, start, steps) != start
   }
 
-  unfold layout.reach(next, start)
   mapping.walk_comes_back(next, start)
   mapping.walk_stays_on_cycle(next, start, reach)
 }
@@ -36,9 +35,7 @@ proof fn serves_whole_cycle(layout: Shortcuts, next: Packed, a: Int, b: Int) {
     layout.is_served(next, a) == layout.is_served(next, b)
   } by {
     reaches_stop(layout, next, a)
-    reaches_stop(layout, next, b)
     finds_a_shortcut(layout, next, a, layout.stop(next, b))
-    finds_a_shortcut(layout, next, b, layout.stop(next, a))
     mapping.cycle_has_one_length(next, a, b)
   }
 }
@@ -50,11 +47,8 @@ proof fn inside_gap(layout: Shortcuts, next: Packed, start: Int, steps: Int) {
   claim layout.stop(next, walk(next, start, steps)) == layout.stop(next, start)
 
   at = walk(next, start, steps)
-  reaches_stop(layout, next, start)
-  reaches_stop(layout, next, at)
   mapping.walk_stays_on_cycle(next, start, steps)
   finds_a_shortcut(layout, next, at, layout.stop(next, start))
-  mapping.walks_add(next, start, steps, layout.reach(next, at))
   mapping.walks_add(next, start, steps, layout.reach(next, start) - steps)
 }
 
@@ -70,18 +64,11 @@ proof fn gaps_are_apart(layout: Shortcuts, next: Packed, start: Int, i: Int, oth
   claim walk(next, start, i) != walk(next, other, j)
 
   if walk(next, start, i) == walk(next, other, j) {
-    unfold layout.starts_gap(next, start)
-    unfold layout.starts_gap(next, other)
-    reaches_stop(layout, next, start)
-    reaches_stop(layout, next, other)
     mapping.walk_stays_on_cycle(next, start, i)
-    mapping.walk_stays_on_cycle(next, other, j)
     finds_a_shortcut(layout, next, other, layout.stop(next, start))
     if i >= j {
-      mapping.walks_meet(next, start, i, other, j)
       inside_gap(layout, next, start, i - j)
     } else {
-      mapping.walks_meet(next, other, j, start, i)
       inside_gap(layout, next, other, j - i)
     }
   }
@@ -102,8 +89,6 @@ proof fn is_legal_at(layout: Shortcuts, next: Packed, position: Int) {
   }
 
   unfold layout.is_legal(next)
-  unfold layout.is_served(next, position)
-  unfold layout.starts_gap(next, position)
 }
 
 // Every position is in some shortcut's gap, or on a short cycle.
@@ -113,7 +98,6 @@ proof fn is_in_a_gap(layout: Shortcuts, next: Packed, position: Int) {
   claim if layout.holds(layout.stop(next, position)) { follows_owner(layout, next, position) }
 
   is_legal_at(layout, next, position)
-  reaches_stop(layout, next, position)
   stop = layout.stop(next, position)
   if layout.holds(stop) {
     mapping.reaches_whole_cycle(next, stop, position)
@@ -135,7 +119,6 @@ proof fn gaps_follow_on(layout: Shortcuts, next: Packed, shortcut: Int, steps: I
   claim follows_owner(layout, next, walk(next, shortcut, steps))
 
   is_legal_at(layout, next, shortcut)
-  reaches_stop(layout, next, shortcut)
   gap = layout.reach(next, shortcut)
   if steps < gap {
     inside_gap(layout, next, shortcut, steps)
@@ -150,11 +133,7 @@ pub proof fn short_cycles_have_none(layout: Shortcuts, next: Packed, position: I
   require layout.is_legal(next), 0 <= position < next.size
   claim if layout.holds(position) { cycle_length(next, position) >= layout.spacing } by {
     (gap, stop) = (layout.reach(next, position), layout.stop(next, position))
-    is_legal_at(layout, next, position)
-    unfold layout.starts_gap(next, position)
-    reaches_stop(layout, next, position)
     is_legal_at(layout, next, stop)
-    reaches_stop(layout, next, stop)
     mapping.walk_comes_back(next, position)
     mapping.walks_add(next, position, gap, cycle_length(next, position) - gap)
   }
@@ -170,10 +149,4 @@ proof fn keeps_gap(layout: Shortcuts, next: Packed, was: Shortcuts, old_next: Pa
   }
 
   claim layout.starts_gap(next, start)
-
-  reaches_stop(layout, next, start)
-  reaches_stop(was, old_next, start)
-  unfold was.starts_gap(old_next, start)
-  prove layout.holds(walk(next, start, was.reach(old_next, start)))
-  prove layout.reach(next, start) == was.reach(old_next, start)
 }

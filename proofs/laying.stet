@@ -67,13 +67,6 @@ spec fn Shortcuts.has_moved(self, was: Shortcuts, from: Int, to: Int) -> Bool {
     }
 }
 
-proof fn sets_out(run: Run) {
-  require run.found.can_lay_from(run.next, run.start)
-  claim run.is_at(run.found, 0, run.start, 0)
-
-  reaches_stop(run.found, run.next, run.start)
-}
-
 // A cycle that had no shortcuts has none where the run has yet to go.
 proof fn finds_none_ahead(
   run: Run,
@@ -88,10 +81,7 @@ proof fn finds_none_ahead(
 
   unfold run.is_at(layout, steps, last, gap)
   mapping.walk_comes_back(run.next, run.start)
-  if ahead < run.lap() {
-    mapping.next_step(run.next, run.start, ahead)
-    finds_a_shortcut(run.found, run.next, run.start, run.at(ahead))
-  }
+  if ahead < run.lap() { mapping.next_step(run.next, run.start, ahead) }
 }
 
 // The next position is in no gap but the open one, so an edit there leaves the others alone.
@@ -113,8 +103,6 @@ proof fn edit_keeps_gap(
   } by {
     next = run.next
     unfold run.is_at(was, steps, last, gap)
-    reaches_stop(was, next, last)
-    reaches_stop(was, next, other)
     mapping.walks_add(next, run.start, steps - gap, gap + 1)
     if last == run.start {
       finds_none_ahead(run, was, steps, last, gap, was.reach(next, last))
@@ -124,15 +112,11 @@ proof fn edit_keeps_gap(
       walk(next, other, i) != run.at(steps + 1)
     } by {
       if other == run.start {
-        prove was.reach(next, other) <= steps - gap
         mapping.walks_meet(next, other, steps + 1, other, i)
-        mapping.walk_comes_back(next, other)
       } else {
         gaps_are_apart(was, next, other, i, last, gap + 1)
       }
     }
-
-    keeps_gap(layout, next, was, next, other)
   }
 }
 
@@ -161,13 +145,9 @@ proof fn edits_next(run: Run, layout: Shortcuts, was: Shortcuts, steps: Int, las
   mapping.walks_add(next, run.start, steps - gap, gap + 1)
   mapping.next_step(next, run.start, steps)
   mapping.distance_of_walk(next, run.start, steps - gap)
-  if at != run.start { mapping.distance_of_walk(next, run.start, steps + 1) }
   reaches_stop(was, next, last)
   reaches_stop(layout, next, last)
-  if layout.reach(next, last) <= gap {
-    prove walk(next, last, layout.reach(next, last)) == at
-    mapping.walks_meet(next, last, gap + 1, last, layout.reach(next, last))
-  }
+  if layout.reach(next, last) <= gap { prove walk(next, last, layout.reach(next, last)) == at }
 
   edit_keeps_gap(run, layout, was, steps, last, gap, run.start)
 }
@@ -181,7 +161,6 @@ proof fn widens_gap(run: Run, layout: Shortcuts, was: Shortcuts, steps: Int, las
 
   claim run.is_at(layout, steps + 1, last, gap + 1)
 
-  unfold run.is_at(was, steps, last, gap)
   edits_next(run, layout, was, steps, last, gap)
 }
 
@@ -194,10 +173,8 @@ proof fn opens_gap(run: Run, layout: Shortcuts, was: Shortcuts, steps: Int, last
 
   claim run.is_at(layout, steps + 1, at, 0) and layout.ends_full_gap(run.next, at)
 
-  unfold run.is_at(was, steps, last, gap)
   edits_next(run, layout, was, steps, last, gap)
   reaches_stop(layout, run.next, at)
-  prove layout.starts_gap(run.next, last)
 }
 
 // It ends the last gap, at the start or at a shortcut that was there already.
@@ -211,10 +188,7 @@ proof fn closes_gap(run: Run, layout: Shortcuts, was: Shortcuts, steps: Int, las
 
   claim layout.has_mended(run.found, run.next, run.start)
 
-  unfold run.is_at(was, steps, last, gap)
   edits_next(run, layout, was, steps, last, gap)
-  prove layout.starts_gap(run.next, last)
-  finds_a_shortcut(layout, run.next, run.start, at)
   finishes(run, layout)
 }
 
@@ -224,7 +198,6 @@ proof fn clears_cycle(run: Run, layout: Shortcuts, was: Shortcuts, steps: Int, g
   require run.at(steps + 1) == run.start, gap + 1 < layout.spacing, not layout.holds(run.start)
   claim layout.has_mended(run.found, run.next, run.start)
 
-  unfold run.is_at(was, steps, run.start, gap)
   edits_next(run, layout, was, steps, run.start, gap)
   finishes(run, layout)
 }
@@ -249,7 +222,6 @@ proof fn finishes(run: Run, layout: Shortcuts) {
   } by {
     serves_whole_cycle(layout, next, position, run.start)
     reaches_stop(run.found, next, position)
-    finds_a_shortcut(layout, next, position, run.found.stop(next, position))
   }
 }
 
@@ -281,10 +253,8 @@ proof fn shares_gap(
   mapping.next_step(next, run.start, behind + half)
   mapping.next_step(next, run.start, steps - gap)
   mapping.distance_of_walk(next, run.start, 0)
-  halves_gap(layout, was, next, last, half)
   mapping.cycle_has_one_length(next, run.start, middle)
   lengthens_gap(layout, was, next, last, half, gap)
-  move_keeps_gap(layout, was, next, last, half, run.start)
   prove every position in 0..next.size {
     if position != last and was.starts_gap(next, position) { layout.starts_gap(next, position) }
   } by {
@@ -314,13 +284,9 @@ proof fn halves_gap(layout: Shortcuts, was: Shortcuts, next: Packed, last: Int, 
   earlier = was.previous.at(last)
   reaches_stop(was, next, earlier)
   reaches_stop(layout, next, earlier)
-  prove layout.holds(walk(next, earlier, half))
-  prove layout.reach(next, earlier) <= half
   if layout.stop(next, earlier) == walk(next, earlier, half) {
     mapping.walks_meet(next, earlier, half, earlier, layout.reach(next, earlier))
   }
-
-  prove layout.reach(next, earlier) == half
 }
 
 proof fn move_keeps_gap(
@@ -336,12 +302,10 @@ proof fn move_keeps_gap(
     earlier = was.previous.at(last)
     halves_gap(layout, was, next, last, half)
     if other != earlier {
-      prove was.starts_gap(next, earlier)
       prove every i in 1..was.reach(next, other) + 1 {
         walk(next, other, i) != last and walk(next, other, i) != walk(next, earlier, half)
       } by {
         gaps_are_apart(was, next, other, i, earlier, half)
-        gaps_are_apart(was, next, other, i, earlier, was.spacing)
       }
 
       keeps_gap(layout, next, was, next, other)
@@ -368,8 +332,6 @@ proof fn lengthens_gap(
 
   reach = layout.reach(next, middle)
   reaches_stop(layout, next, middle)
-  reaches_stop(was, next, earlier)
-  reaches_stop(was, next, last)
   mapping.walks_add(next, earlier, half, reach)
   if reach > rest { mapping.walks_add(next, earlier, was.spacing, reach - rest) }
 }

@@ -2,21 +2,13 @@
 
 part of mapping
 
-pub proof fn step_stays_in_range(next: Packed, position: Int) {
-  require is_one_to_one(next), 0 <= position < next.size
-  claim 0 <= next.at(position) < next.size
-}
-
 pub proof fn walk_stays_in_range(next: Packed, start: Int, steps: Int) {
   require is_one_to_one(next), 0 <= start < next.size
 
   about walk(next, start, steps)
   claim 0 <= walk(next, start, steps) < next.size
 
-  if steps > 0 {
-    walk_stays_in_range(next, start, steps - 1)
-    step_stays_in_range(next, walk(next, start, steps - 1))
-  }
+  if steps > 0 { walk_stays_in_range(next, start, steps - 1) }
 }
 
 pub proof fn walks_add(next: Packed, start: Int, first: Int, second: Int) {
@@ -34,10 +26,7 @@ pub proof fn walks_meet(next: Packed, a: Int, more: Int, b: Int, fewer: Int) {
   decreases fewer
   claim walk(next, a, more - fewer) == b
 
-  if fewer > 0 {
-    steps_meet(next, walk(next, a, more - 1), walk(next, b, fewer - 1))
-    walks_meet(next, a, more - 1, b, fewer - 1)
-  }
+  if fewer > 0 { walks_meet(next, a, more - 1, b, fewer - 1) }
 }
 
 // A walk that didn't come back would visit more positions than there are.
@@ -49,12 +38,9 @@ pub proof fn walk_comes_back(next: Packed, start: Int) {
   claim 1 <= length <= next.size and walk(next, start, length) == start
   claim every steps in 1..length { walk(next, start, steps) != start }
 
-  unfold cycle_length(next, start)
   if walk(next, start, length) != start {
     prove every more in 0..next.size + 1 {
       every fewer in 0..more { walk(next, start, more) != walk(next, start, fewer) }
-    } by {
-      walks_meet(next, start, more, start, fewer)
     }
 
     pigeonhole_in_range(
@@ -75,7 +61,6 @@ pub proof fn walk_stays_on_cycle(next: Packed, start: Int, steps: Int) {
   walk_comes_back(next, start)
   rest = cycle_length(next, start) - distance(next, start, end)
   walks_add(next, start, distance(next, start, end), rest)
-  reaches_no_lower(next, start, steps)
   reaches_no_lower(next, end, rest)
 }
 
@@ -85,7 +70,6 @@ pub proof fn cycles_start_lowest(next: Packed) {
     0 <= cycle_of(next, position) <= position
       and cycle_of(next, cycle_of(next, position)) == cycle_of(next, position)
   } by {
-    reaches_lowest(next, position)
     walk_stays_on_cycle(next, position, distance(next, position, cycle_of(next, position)))
   }
 }
@@ -97,7 +81,6 @@ pub proof fn reaches_whole_cycle(next: Packed, start: Int, end: Int) {
   claim walk(next, start, distance(next, start, end)) == end
 
   lowest = cycle_of(next, start)
-  reaches_lowest(next, start)
   reaches_lowest(next, end)
   walk_comes_back(next, end)
   rest = cycle_length(next, end) - distance(next, end, lowest)
@@ -109,10 +92,6 @@ pub proof fn reaches_whole_cycle(next: Packed, start: Int, end: Int) {
 pub proof fn distance_of_walk(next: Packed, start: Int, steps: Int) {
   require is_one_to_one(next), 0 <= start < next.size, 0 <= steps < cycle_length(next, start)
   claim distance(next, start, walk(next, start, steps)) == steps
-
-  arrives_within_a_lap(next, start, steps)
-  walk_comes_back(next, start)
-  walks_meet(next, start, steps, start, distance(next, start, walk(next, start, steps)))
 }
 
 pub proof fn cycle_has_one_length(next: Packed, a: Int, b: Int) {
@@ -138,13 +117,10 @@ pub proof fn next_step(next: Packed, start: Int, steps: Int) {
     if cycle_of(next, other) == cycle_of(next, start) and distance(next, start, other) == steps {
       other == at
     }
-  } by {
-    reaches_whole_cycle(next, start, other)
   }
 
   walk_comes_back(next, start)
   distance_of_walk(next, start, steps)
-  walk_stays_on_cycle(next, start, steps)
   walk_stays_on_cycle(next, start, steps + 1)
 }
 
@@ -157,7 +133,6 @@ pub proof fn gets_further(next: Packed, start: Int, at: Int) {
 
   reaches_whole_cycle(next, start, at)
   next_step(next, start, distance(next, start, at))
-  if next.at(at) != start { distance_of_walk(next, start, distance(next, start, at) + 1) }
 }
 
 pub proof fn lap_covers_cycle(next: Packed, start: Int) {
@@ -170,8 +145,6 @@ pub proof fn lap_covers_cycle(next: Packed, start: Int) {
   } by {
     reaches_whole_cycle(next, start, other)
   }
-
-  walk_comes_back(next, start)
 }
 
 pub proof fn swap_keeps_one_to_one(next: Packed, was: Packed, a: Int, b: Int) {
@@ -179,43 +152,12 @@ pub proof fn swap_keeps_one_to_one(next: Packed, was: Packed, a: Int, b: Int) {
   claim is_one_to_one(next)
 }
 
-pub proof fn composing_keeps_one_to_one(both: Packed, first: Packed, second: Packed) {
-  require is_one_to_one(first),
-    is_one_to_one(second),
-    both.size == first.size,
-    first.size == second.size
-  require every item in 0..both.size { both.at(item) == second.at(first.at(item)) }
-  claim is_one_to_one(both)
-}
-
 pub proof fn equal_mappings_count_alike(a: Packed, b: Packed, length: Int) {
   require is_one_to_one(a), is_one_to_one(b), a.size == b.size
   require every item in 0..a.size { a.at(item) == b.at(item) }
   claim on_long_cycles(a, length) == on_long_cycles(b, length)
 
-  prove every position in 0..a.size { cycle_length(a, position) == cycle_length(b, position) } by {
-    walk_comes_back(a, position)
-    walk_comes_back(b, position)
-    equal_mappings_walk_alike(
-      a,
-      b,
-      position,
-      min(cycle_length(a, position), cycle_length(b, position)),
-    )
-  }
-}
-
-proof fn equal_mappings_walk_alike(a: Packed, b: Packed, start: Int, steps: Int) {
-  require is_one_to_one(a), 0 <= start < a.size
-  require every item in 0..a.size { a.at(item) == b.at(item) }
-  claim walk(a, start, steps) == walk(b, start, steps)
-
-  if steps > 0 { equal_mappings_walk_alike(a, b, start, steps - 1) }
-}
-
-proof fn steps_meet(next: Packed, a: Int, b: Int) {
-  require is_one_to_one(next), 0 <= a < next.size, 0 <= b < next.size, next.at(a) == next.at(b)
-  claim a == b
+  prove every position in 0..a.size { cycle_length(a, position) == cycle_length(b, position) }
 }
 
 proof fn arrives_within_a_lap(next: Packed, start: Int, steps: Int) {
@@ -232,8 +174,6 @@ proof fn arrives_within_a_lap(next: Packed, start: Int, steps: Int) {
   if steps >= length {
     walks_add(next, start, length, steps - length)
     arrives_within_a_lap(next, start, steps - length)
-  } else {
-    unfold distance(next, start, walk(next, start, steps))
   }
 }
 
@@ -245,10 +185,6 @@ proof fn reaches_lowest(next: Packed, start: Int) {
   claim 0 <= lowest <= start and 0 <= distance(next, start, lowest) < cycle_length(next, start)
   claim walk(next, start, distance(next, start, lowest)) == lowest
 
-  unfold cycle_of(next, start)
-  unfold leads_to(next, start, lowest)
-  unfold distance(next, start, lowest)
-  arrives_within_a_lap(next, start, 0)
   arrives_within_a_lap(next, start, distance(next, start, lowest))
 }
 
@@ -261,8 +197,6 @@ proof fn reaches_no_lower(next: Packed, start: Int, steps: Int) {
   reaches_lowest(next, end)
   walks_add(next, start, steps, further)
   arrives_within_a_lap(next, start, steps + further)
-  prove leads_to(next, start, cycle_of(next, end))
-  unfold cycle_of(next, start)
 }
 
 proof fn lap_is_no_longer(next: Packed, a: Int, b: Int) {
@@ -271,8 +205,6 @@ proof fn lap_is_no_longer(next: Packed, a: Int, b: Int) {
   claim cycle_length(next, b) <= cycle_length(next, a)
 
   reaches_whole_cycle(next, a, b)
-  walk_comes_back(next, a)
-  walk_comes_back(next, b)
   walks_add(next, a, distance(next, a, b), cycle_length(next, a))
   walks_add(next, a, cycle_length(next, a), distance(next, a, b))
 }

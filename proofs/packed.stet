@@ -39,15 +39,7 @@ proof fn same_bits_read_alike(a: [u64], a_start: Int, b: [u64], b_start: Int, wi
 
   prove every k in 0..64 {
     has_bit(bits_at(a, a_start, width), k) == has_bit(bits_at(b, b_start, width), k)
-  } by {
-    bit_of_field(a, a_start, width, k)
-    bit_of_field(b, b_start, width, k)
   }
-}
-
-proof fn bit_of_field(words: [u64], start: Int, width: Width, k: Offset) {
-  require start >= 0, start / 64 + 1 < words.size
-  claim has_bit(bits_at(words, start, width), k) == (k < width and is_set(words, start + k))
 }
 
 proof fn bit_of_raised(low: u64, high: u64, width: Width, k: Offset) {

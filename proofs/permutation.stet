@@ -20,8 +20,6 @@ proof fn lap_is_a_cycle(order: Permutation, start: Int, lap: [Int]) {
     0 <= position < next.size
       and cycle_of(next, position) == start
       and distance(next, start, position) == i
-  } by {
-    mapping.next_step(next, start, i)
   }
 
   prove every position in 0..next.size {

@@ -2,26 +2,6 @@
 
 part of ranked
 
-pub proof fn counts_each_once(set: RankedSet, to: Int) {
-  require to >= 0
-  claim set.held_in(0, to) == range_list(0, to).count(position => set.holds(position))
-
-  if to > 0 { counts_each_once(set, to - 1) }
-}
-
-pub proof fn counts_nothing(set: RankedSet, from: Int, to: Int) {
-  require every position in from..to { not set.holds(position) }
-  claim set.held_in(from, to) == 0
-}
-
-pub proof fn count_grows(set: RankedSet, from: Int, middle: Int, to: Int) {
-  require from <= middle < to
-  decreases to - middle
-  claim set.held_in(from, middle) + Int(set.holds(middle)) <= set.held_in(from, to)
-
-  if middle < to - 1 { count_grows(set, from, middle, to - 1) }
-}
-
 pub proof fn count_after_edit(set: RankedSet, before: RankedSet, edited: Int, from: Int, to: Int) {
   require every other in from..to { other == edited or set.holds(other) == before.holds(other) }
   decreases max(to - from, 0)
@@ -30,12 +10,6 @@ pub proof fn count_after_edit(set: RankedSet, before: RankedSet, edited: Int, fr
       + if from <= edited < to { Int(set.holds(edited)) - Int(before.holds(edited)) } else { 0 }
 
   if from < to { count_after_edit(set, before, edited, from, to - 1) }
-}
-
-proof fn flips_one_bit(word: u64, bit: Offset) {
-  claim every k in 0..64 {
-    (has_bit(word ^ (u64(1) << bit), k) == has_bit(word, k)) == (k != bit)
-  }
 }
 
 proof fn counts_next_bit(word: u64, bit: Offset) {

@@ -27,16 +27,6 @@ spec fn has_a_slot_for_each_key(keys: RankedSet, blocks: [Packed]) -> Bool {
   }
 }
 
-proof fn slot_exists(keys: RankedSet, key: Int) {
-  require 0 <= key < keys.limit
-  claim 0 <= slot(keys, key)
-  claim slot(keys, key) + Int(keys.holds(key))
-    <= keys_in_block(keys, key / block_size)
-    <= block_size
-
-  ranked.count_grows(keys, key / block_size * block_size, key, block_end(keys, key / block_size))
-}
-
 proof fn slots_are_in_order(keys: RankedSet, key: Int) {
   require 0 <= key < keys.limit
   claim every other in 0..keys.limit {
@@ -44,15 +34,6 @@ proof fn slots_are_in_order(keys: RankedSet, key: Int) {
       0 <= slot(keys, other) < keys_in_block(keys, key / block_size)
         and (other >= key or slot(keys, other) < slot(keys, key))
         and (other <= key or slot(keys, key) + Int(keys.holds(key)) <= slot(keys, other))
-    }
-  } by {
-    slot_exists(keys, other)
-    if other < key {
-      ranked.count_grows(keys, key / block_size * block_size, other, key)
-    }
-
-    if other > key {
-      ranked.count_grows(keys, key / block_size * block_size, key, other)
     }
   }
 }
@@ -75,7 +56,5 @@ proof fn slots_after_toggle(keys: RankedSet, before: RankedSet, key: Int) {
   claim every block in 0..keys.limit.ceil_div(block_size) {
     keys_in_block(keys, block)
       == keys_in_block(before, block) + if block == key / block_size { change } else { 0 }
-  } by {
-    ranked.count_after_edit(keys, before, key, block * block_size, block_end(keys, block))
   }
 }

@@ -26,7 +26,6 @@ proof fn swap_cuts_two_gaps(layout: Shortcuts, next: Packed, was: Packed, a: Int
 
   claim if were_short { not layout.holds(layout.stop(next, a)) }
 
-  is_legal_at(layout, was, a)
   mapping.swap_keeps_one_to_one(next, was, a, b)
   prove every position in 0..next.size {
     if layout.is_broken(next, position) {
@@ -48,11 +47,9 @@ proof fn swap_cuts_two_gaps(layout: Shortcuts, next: Packed, was: Packed, a: Int
     only_a_join_is_unserved(layout, next, was, a, b)
     only_a_join_is_unserved(layout, next, was, b, a)
     serves_whole_cycle(layout, next, position, a)
-    serves_whole_cycle(layout, next, position, b)
   }
 
   if were_short {
-    reaches_stop(layout, next, a)
     stays_on_old_cycles(layout, next, was, a, b, layout.reach(next, a))
     stop = layout.stop(next, a)
     finds_a_shortcut(layout, was, if cycle_of(was, stop) == cycle_of(was, a) { a } else { b }, stop)
@@ -79,6 +76,7 @@ proof fn keeps_other_gap(layout: Shortcuts, next: Packed, was: Packed, a: Int, b
     inside_gap(layout, was, start, i)
   }
 
+  // Neither entry is in this gap, so a walk along it goes where it did.
   prove every steps in 1..gap + 1 { walk(next, start, steps) == walk(was, start, steps) } by {
     walks_agree(next, was, a, b, start, steps)
   }
@@ -99,9 +97,6 @@ proof fn keeps_other_cycle(layout: Shortcuts, next: Packed, was: Packed, a: Int,
   }
 
   walks_agree(was, next, a, b, at, reach)
-  mapping.walk_comes_back(next, at)
-  mapping.walk_stays_on_cycle(next, at, reach)
-  finds_a_shortcut(layout, next, at, layout.stop(was, at))
 }
 
 // `a` now goes the way that `b` did, which led to a shortcut or back to `b` within the spacing.
@@ -110,13 +105,11 @@ proof fn only_a_join_is_unserved(layout: Shortcuts, next: Packed, was: Packed, a
   claim layout.is_served(next, a)
     or (layout.owner(was, b) == -1 and cycle_of(next, a) == cycle_of(next, b))
 
-  unfold layout.is_served(next, a)
   if cycle_length(next, a) >= layout.spacing {
     is_in_a_gap(layout, was, b)
     reaches_stop(layout, was, b)
     takes_over_walk(layout, next, was, a, b, layout.reach(was, b))
     mapping.walk_stays_on_cycle(next, a, layout.reach(was, b))
-    finds_a_shortcut(layout, next, a, layout.stop(was, b))
   }
 }
 
@@ -126,11 +119,7 @@ proof fn takes_over_walk(layout: Shortcuts, next: Packed, was: Packed, a: Int, b
   decreases steps
   claim walk(next, a, steps) == walk(was, b, steps)
 
-  if steps > 1 {
-    takes_over_walk(layout, next, was, a, b, steps - 1)
-    mapping.walk_comes_back(next, a)
-    mapping.walk_comes_back(was, b)
-  }
+  if steps > 1 { takes_over_walk(layout, next, was, a, b, steps - 1) }
 }
 
 proof fn stays_on_old_cycles(
