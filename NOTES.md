@@ -11,8 +11,8 @@
 ## Rules that must always hold
 1. Forward and backward lookups undo each other, whatever I've swapped or composed.
 2. A backward lookup never takes more steps than the spacing that I chose, even after swaps.
-3. I never pay for a second table. Shortcuts stay sparse however many swaps I make, and a cycle
-   that's shorter than the spacing has none.
+3. I never pay for a second table. However many swaps I make, they at most double the shortcuts, and
+   a cycle that's shorter than the spacing has none.
 4. Input with a repeated or missing position is refused, and I'm told that position. Any other
    input is accepted as I gave it.
 5. A swap changes the two entries that I named, and no others.
