@@ -1,12 +1,20 @@
 // Asks the runtime how much memory a permutation really holds, since memory_bytes can't see room
 // that a list keeps spare.
 
+import random
 import runtime
 import tasks
-import ../permutation { Permutation }
+import ../permutation { Permutation, Spacing }
 
-const size = 1 << 18
-const table_bytes = size * 18 / 8
+const width = 18
+const size = 1 << width
+const table_bytes = size * width / 8
+
+// Each divides the size, so it can be a grid's number of rows.
+const spacings: List<Spacing> = [1, 2, 4, 16, 64]
+
+// The runtime counts whole pages of 8 KB, and each size of block has some that are partly used.
+const allocator_bytes = 128 << 10
 
 fn memory_left() -> Int {
   runtime.read(:memory_left) else panic("main sets a memory limit")
@@ -34,6 +42,53 @@ fn crowd_each_row_in_turn() {
   }
 }
 
+type Change = rebuild | compose | shuffle | crowd | send_some_home | send_all_home
+
+fn send_home(edit order: Permutation, below: Int) {
+  for item in 0..below { order.swap(item, order.backward(item)) }
+}
+
+fn make(change: Change, edit order: Permutation, edit rng: random.Rng) {
+  match change {
+    :rebuild => {
+      stride = rng.below(size)
+      order = Permutation.from_fn(size, item => (item + stride) % size, order.spacing())
+    }
+    :compose => order = order.then(order)
+    :shuffle => for _ in 0..rng.below(size) { order.swap(rng.below(size), rng.below(size)) }
+    :crowd => {
+      send_home(edit order, size)
+      (rows, row) = (order.spacing(), rng.below(order.spacing()))
+      for step in 1..size { order.swap(cell(step - 1, rows, row), cell(step, rows, row)) }
+    }
+    :send_some_home => send_home(edit order, rng.below(size))
+    :send_all_home => send_home(edit order, size)
+  }
+}
+
+// What a permutation holds depends on the shortcuts that it has now, whatever it had before.
+fn follow_a_drawn_history(spacing: Spacing) {
+  before = memory_left()
+  var order = Permutation.identity(size, spacing), rng = random.new(u64(spacing))
+  for _ in 0..24 {
+    change = Change.all[rng.below(Change.all.size)]
+    make(change, edit order, edit rng)
+
+    // These are README.md's figures: the table, the shortcuts, and 1.2 bits for each item.
+    needed = table_bytes + order.shortcut_count() * width / 8 + size * 12 / 80
+    (held, reported) = (before - memory_left(), order.memory_bytes())
+    if not (needed <= held <= needed + allocator_bytes)
+        or (reported - needed).abs() > needed / 100 {
+      panic("after {change} at spacing {spacing}: needs {needed}, holds {held}, reports {reported}")
+    }
+  }
+}
+
 fn main() {
-  tasks.isolated(limits: tasks.Limits { memory: 1 << 26 }, () => crowd_each_row_in_turn())
+  limits = tasks.Limits { memory: 1 << 26 }
+  for spacing in spacings {
+    tasks.isolated(limits, f: () => follow_a_drawn_history(spacing))
+  }
+
+  tasks.isolated(limits, f: () => crowd_each_row_in_turn())
 }
