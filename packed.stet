@@ -110,6 +110,7 @@ pub fn Packed.insert(edit self, index: Int, value: Size) {
   @set(index, value)
 }
 
+// It keeps no spare room, since swaps can fill and empty each block of shortcuts in turn.
 pub fn Packed.remove(edit self, index: Int) {
   require 0 <= index < @size
   claim never panics
@@ -120,6 +121,7 @@ pub fn Packed.remove(edit self, index: Int) {
   close_gap(edit @words, index * @width, @width)
   @size -= 1
   @words.truncate(words_for(@size, @width))
+  @words.shrink_to_fit()
   prove every i in 0..index { @at(i) == (old self).at(i) } by {
     same_bits_read_alike(@words, i * @width, old @words, i * @width, @width)
   }
