@@ -84,6 +84,32 @@ fn follow_a_drawn_history(spacing: Spacing) {
   }
 }
 
+// This is large enough to be scouted, and just past a size where a set of bits doubles its room.
+const large_size = (1 << 21) + 100
+
+// Runs `work` with room for what it keeps, and only three more bits for each item.
+fn in_little_room<E: Copy>(kept_bytes: Int, work: concurrent fn() fails E) {
+  tasks.isolated(tasks.Limits { memory: kept_bytes + large_size * 3 / 8 }, f: () => work())
+}
+
+fn borrow_only_a_few_bits() {
+  order = Permutation.from_fn(large_size, item => (item + 1) % large_size)
+  bytes = order.memory_bytes()
+  in_little_room(bytes, () => {
+    _ = Permutation.from_fn(large_size, item => order.forward(item))
+  })
+
+  in_little_room(bytes, () => { _ = Permutation.identity(large_size) })
+  in_little_room(bytes, () => { _ = order.then(order) })
+  in_little_room(0, () => order.each_cycle((_, _) => {}))
+  in_little_room(large_size, () => {
+    var items = List.filled_by(large_size, item => u8.wrap(item))
+    order.apply(edit items)
+    order.undo(edit items)
+    if items[1] != 1 { panic("undo didn't bring an item back") }
+  })
+}
+
 fn main() {
   limits = tasks.Limits { memory: 1 << 26 }
   for spacing in spacings {
@@ -91,4 +117,5 @@ fn main() {
   }
 
   tasks.isolated(limits, f: () => crowd_each_row_in_turn())
+  borrow_only_a_few_bits()
 }
