@@ -8,6 +8,7 @@ import ./mapping { cycle_length, cycle_of, distance, is_one_to_one, walk }
 import ./packed { Packed }
 import ./scout { Scout }
 import ./shortcuts { Shortcuts }
+import ./sparse { SparseMap }
 import ./tour { Tour }
 
 part proofs/permutation
@@ -188,7 +189,9 @@ pub fn Permutation.backward(self, position: Int) -> Size {
   claim result < @size() and @forward(result) == position
 
   // It reads one packed number for each step, and one for the shortcut.
-  claim if succeeds { Packed.get.calls.size <= @spacing() + 1 }
+  claim if succeeds {
+    SparseMap.get.calls.size <= 1 and Packed.get.calls.size <= @spacing() + SparseMap.get.calls.size
+  }
 
   @shortcuts.look_back(@destinations, position).item
 }
@@ -200,6 +203,7 @@ pub fn Permutation.backward_steps(self, position: Int) -> Size {
   claim never panics
   claim terminates
   claim 1 <= result <= @spacing()
+  claim result == Packed.get.calls.size - SparseMap.get.calls.size
 
   @shortcuts.look_back(@destinations, position).steps
 }

@@ -109,6 +109,7 @@ test "a cycle gets its first shortcut when it's as long as the spacing" {
 test "a lookup walks one gap, or the whole of a short cycle" {
   expect Permutation.from_list(rotation(40), 8).backward_steps(each(0..40)) == 8
   expect Permutation.from_list(rotation(5), 8).backward_steps(3) == 5
+  expect Permutation.from_list(rotation(200), 100).backward_steps(3) == 100
 }
 
 test "the largest spacing means no shortcuts" {
