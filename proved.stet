@@ -79,6 +79,9 @@ pub fn outlines(order: Permutation) -> List<(Int, Int)> {
     start != order.cycle_start(start) or any outline in result { outline.0 == start }
   }
 
+  // Lowest first, so none is reported twice.
+  claim every i in 1..result.size { result[i - 1].0 < result[i].0 }
+
   var found = List<(Int, Int)>()
   order.each_cycle((start, length) => found.push((start, length)))
   found
