@@ -212,6 +212,21 @@ test "a swap reads a few gaps, however long its cycles are" {
   for _ in 0..20 { swap_cheaply(edit order, rng.below(3000), rng.below(3000)) }
 }
 
+test "so does each kind of split and join, however much else there is" {
+  spacing = each(4, 16)
+
+  // There are two cycles of one, two short ones, one of a single gap and two long ones.
+  var list = List<Int>(), items = List<Int>()
+  for length in [1, 1, spacing - 1, spacing - 1, spacing, 12 * spacing, 12 * spacing + 1] {
+    start = list.size
+    list.append(rotation(length).map(position => start + position))
+    for along in [0, length / 2, length - 1] { items.push_unique(start + along) }
+  }
+
+  var order = Permutation.from_list(list, spacing)
+  swap_cheaply(edit order, each(items), each(items))
+}
+
 test "composing applies the first reordering first" {
   (turn, flip) = (Permutation.from_list([1, 2, 0]), Permutation.from_list([1, 0, 2]))
   expect turn.then(flip).to_list() == [0, 2, 1]
