@@ -20,6 +20,15 @@ test "a repeated or missing position is named" {
 expect "{NotAPermutation.repeated(4)}" == "position 4 is repeated"
 expect "{NotAPermutation.missing(0)}" == "position 0 is missing"
 
+// The first position that appears for a second time, or else the lowest that's missing.
+fn first_fault(list: [Int]) -> NotAPermutation? {
+  for i, position in list {
+    if 0 <= position < list.size and list[..i].has(position) { return :repeated(position) }
+  }
+
+  :missing(try counting(list.size).find_where(position => not list.has(position)))
+}
+
 test "every short list is refused unless it has each position once" {
   for size in 0..=4 {
     // Each digit in base 6 is an entry from -1 to 4.
@@ -31,6 +40,7 @@ test "every short list is refused unless it has each position once" {
           :missing(position) => expect position < size and not list.has(position)
         }
 
+        expect first_fault(list) == problem
         continue
       }
 
