@@ -1,12 +1,10 @@
 # Notes
 
 ## Open questions about the spec
-- **What is "the stated number of steps"?** Here it's the spacing. A step is one move along the
-  mapping, as in "a shortcut every so many steps". A backward lookup also takes at most one
-  shortcut, which isn't counted as a step. If it should count, the limit is one more than the spacing.
-- **Which position is named, when one is repeated and so another is missing?** The first one that
-  appears for a second time. If none does, it's the lowest one that's missing.
-- **Does "stored" mean saved to a file?** It's taken to mean held in memory. There's no file format.
+- **Which reason is given for a save that has several faults?** The first of these: it isn't a save,
+  its version is unknown, its size or spacing is impossible (damaged), it's cut short, its checksum or
+  padding is wrong (damaged), a position is repeated or missing, its shortcuts are illegal (damaged),
+  or bytes follow it. So "bytes follow" always means that the save before them is good.
 
 ## Rules that must always hold
 1. Forward and backward lookups undo each other, whatever I've swapped or composed.
@@ -19,8 +17,13 @@
 5. A swap changes the two entries that I named, and no others.
 6. Rearranging my list puts each item where the forward lookup says, and loses none.
 7. The list of cycles has every position exactly once, in the order that the mapping visits them.
+8. Whatever I save loads again, as the same reordering with the same spacing and shortcuts, however
+   the bytes are cut into pieces. Later releases still load it.
+9. Whatever bytes I load, it never crashes or hangs. Either they're refused, or I get a permutation
+   that keeps all of these rules, even after more swaps.
 
 ## Other rules that a user would notice
+- A refusal names the first position that appears for a second time, or else the lowest that's missing.
 - An entry that's negative or too large is reported by the position that it leaves missing, so
   `[1, 2, 3]` is refused with "position 0 is missing".
 - A cycle that's exactly as long as the spacing has one shortcut.
@@ -29,3 +32,8 @@
 - The empty permutation is allowed, and swapping an item with itself does nothing.
 - Swaps can leave shortcuts in other places than a new permutation would have them, so two that are
   equal may differ in `shortcut_count`, `backward_steps` and `memory_bytes`.
+- A save's shortcuts can be anywhere that FORMAT.md's rule allows, and loading never moves or adds
+  one. Shortcuts that are too close together are damage, just as those that are too far apart are.
+- Input of under eight bytes is cut short if it starts as a save does, and otherwise isn't a save.
+- Loading may refuse its input without asking for all of it, and never asks again after the end.
+- Saving never hands over an empty piece.
