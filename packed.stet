@@ -11,7 +11,11 @@ pub type Offset = Int where 0 <= it < 64
 
 // The lowest bits come first. A spare word at the end lets every read and write use two words, so
 // none has to ask whether its number crosses from one word into the next.
-pub type Packed { words: List<u64>, pub readonly width: Width, pub readonly size: Count }
+pub type Packed {
+  pub readonly words: List<u64>,
+  pub readonly width: Width,
+  pub readonly size: Count,
+}
   claim @words.size == words_for(@size, @width)
 
 // The fewest bits that can hold each number below `limit`.

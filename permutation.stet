@@ -4,6 +4,7 @@
 pub module
 
 import bitset { BitSet }
+import ./format
 import ./mapping { cycle_length, cycle_of, distance, is_one_to_one, walk }
 import ./packed { Packed }
 import ./scout { Scout }
@@ -486,6 +487,19 @@ pub fn Permutation.to_list(self) -> List<Int> {
   claim result.size == @size() and every item, position in result { position == @forward(item) }
 
   List<Int>.filled_by(@size(), item => @forward(item))
+}
+
+// The bytes that from_bytes takes. FORMAT.md describes them.
+pub fn Permutation.to_bytes(self) -> List<u8> {
+  var bytes = List<u8>()
+  bytes.reserve_exact(format.byte_count(@size()))
+  @save(piece => bytes.extend(piece))
+  bytes
+}
+
+// Hands the same bytes to `add` in pieces of at most 64 KB, until it fails.
+pub fn Permutation.save<E>(self, add: fn([u8]) fails E) fails E {
+  format.write(@destinations, @shortcuts.previous.keys, @spacing(), add)
 }
 
 // each_cycle calls its closure through this, so that its claims can name those calls.

@@ -5,7 +5,7 @@ import ./packed { Count, Offset }
 
 part proofs/ranked
 
-pub type RankedSet { words: List<u64>, pub readonly limit: Count }
+pub type RankedSet { pub readonly words: List<u64>, pub readonly limit: Count }
   claim @words.size == @limit / 64 + 1
 
 // Returns an empty set, for positions that are below `limit`.

@@ -14,7 +14,7 @@ part layout, proofs/counting, proofs/gaps, proofs/laying, proofs/swapping
 pub type Spacing = Size where it >= 1
 
 // Each method has to be given the mapping that the shortcuts were made for, as `next`.
-pub type Shortcuts { pub readonly spacing: Spacing, previous: SparseMap }
+pub type Shortcuts { pub readonly spacing: Spacing, pub readonly previous: SparseMap }
 
 // What a backward lookup found, and how many times it followed the mapping.
 pub data Lookup { item: Size, steps: Size }
