@@ -4,12 +4,14 @@
 // none. On any other, the gap from one shortcut to the next is at most the spacing, which bounds a
 // lookup, and at least half of it, which bounds their memory.
 
+import bitset { BitSet }
 import ./mapping { cycle_length, cycle_of, distance, is_one_to_one, walk }
 import ./packed { Packed }
+import ./ranked { RankedSet }
 import ./sparse { SparseMap }
 import ./tour { Tour }
 
-part layout, proofs/counting, proofs/gaps, proofs/laying, proofs/swapping
+part layout, restoring, proofs/counting, proofs/gaps, proofs/laying, proofs/swapping
 
 pub type Spacing = Size where it >= 1
 

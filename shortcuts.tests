@@ -3,7 +3,7 @@
 // length, including those that only a long series of swaps would reach, and expect a legal one
 // after.
 
-import ./model { cycles_of }
+import ./model { counting, cycles_of }
 import ./packed { Count }
 
 // The rule at the top of shortcuts.stet, checked on a plain list.
@@ -119,4 +119,62 @@ test "the check refuses a gap that's too long or too short, and a shortcut on a 
   gaps: List<Int> = each([5, 4], [4, 1], [3])
   (list, _, shortcuts) = build([Layout { length: gaps.sum(), gaps }], 4)
   expect not is_legal(shortcuts, list)
+}
+
+// Leads each mark to the one before it on its cycle, however far that is.
+fn linked_by_hand(list: [Int], spacing: Spacing, marks: RankedSet) -> Shortcuts {
+  var previous = SparseMap.new(list.size)
+  for cycle in cycles_of(list) {
+    marked = cycle.filter(position => marks.has(position))
+    for i, position in marked { previous.put(marked[(i + 1) % marked.size], position) }
+  }
+
+  Shortcuts { spacing, previous }
+}
+
+fn Shortcuts.links(self) -> List<(Int, Int)> {
+  counting(@previous.keys.limit)
+    .filter(position => @previous.has(position))
+    .map(position => (position, Int(@previous.get(position))))
+}
+
+test "every set of marks on one or two short cycles is restored just if it's legal" {
+  set_time_limit(120s)
+  spacing = each(1..=10)
+  lengths: List<Int> = each([9], [1, 8], [2, 7], [3, 6], [4, 5])
+  (list, next, _) = build(lengths.map(length => Layout { length, gaps: [] }), spacing)
+  for code in 0..1 << 9 {
+    var marks = RankedSet.new(9)
+    for position in 0..9 {
+      if (code >> position) & 1 == 1 { marks.toggle(position) }
+    }
+
+    by_hand = linked_by_hand(list, spacing, marks)
+    restored = Shortcuts.restore(next, spacing, marks)
+    expect (restored is not none) == is_legal(by_hand, list)
+    if restored is some(shortcuts) { expect shortcuts.links() == by_hand.links() }
+  }
+}
+
+test "one wrong gap is found at each edge of a batch" {
+  var gaps = List.filled(2 * legs_per_batch + 1, 4)
+  gap = each(1, 2, 5)
+  gaps[each(0, legs_per_batch - 1, legs_per_batch, 2 * legs_per_batch)] = gap
+  (_, next, laid) = build([Layout { length: gaps.sum(), gaps }], 4)
+  restored = Shortcuts.restore(next, 4, laid.previous.keys)
+  expect (restored is not none) == (gap == 2)
+  if restored is some(shortcuts) { expect shortcuts.links() == laid.links() }
+}
+
+fn restores_cheaply(spacing: Spacing) -> Bool {
+  tested claim Packed.get.calls.size <= 19 + 50
+
+  (_, next, laid) =
+    build([Layout { length: 19, gaps: [] }, Layout { length: 50, gaps: [20, 10, 20] }], 20)
+  Shortcuts.restore(next, spacing, laid.previous.keys) is not none
+}
+
+test "restoring takes at most one step from each position, whatever spacing is stated" {
+  spacing = each(1, 19, 20, 21, Size.largest())
+  expect restores_cheaply(spacing) == (spacing == 20)
 }
