@@ -6,6 +6,8 @@ import ./packed { Count, Packed }
 import ./ranked { RankedSet }
 import ./shortcuts { Spacing }
 
+part loader
+
 const magic: [u8] = "STETPERM"
 const version: u64 = 1
 

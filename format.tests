@@ -1,7 +1,7 @@
 import codec
 import random
-import ./model { counting, rotation, save_by_hand, shuffled }
-import ./permutation { Permutation }
+import ./model { all_orders, counting, rotation, save_by_hand, shuffled, with_checksum }
+import ./permutation { NotAPermutation, Permutation }
 
 // FORMAT.md's example. Every later release has to load these very bytes.
 const example = "535445545045524d"
@@ -56,4 +56,193 @@ test "saving stops at its closure's failure, and passes it on" {
   }) fails DiskFailed {}
 
   expect calls == failing_call
+}
+
+// The pieces have these sizes, in rotation.
+fn load_in_pieces(bytes: [u8], sizes: [Int]) -> Permutation {
+  var at = 0, calls = 0, has_ended = false
+  Permutation.load(() => {
+    if has_ended { panic("it asked again after the end") }
+    has_ended = at == bytes.size and calls % sizes.size == 0
+    if has_ended { return none }
+    piece = bytes[at..].first_items(sizes[calls % sizes.size])
+    (at, calls) = (at + piece.size, calls + 1)
+    copy piece
+  })
+}
+
+fn expect_same(loaded: Permutation, saved: Permutation) {
+  expect loaded == saved and loaded.spacing() == saved.spacing()
+  expect loaded.shortcut_count() == saved.shortcut_count()
+  expect loaded.memory_bytes() == saved.memory_bytes()
+  for position in 0..saved.size() {
+    expect loaded.backward(position) == saved.backward(position)
+    expect loaded.backward_steps(position) == saved.backward_steps(position)
+  }
+
+  expect loaded.to_bytes() == saved.to_bytes() and pieces_of(loaded).flatten() == saved.to_bytes()
+}
+
+test "a small save loads, whole or a byte at a time with empty pieces" {
+  bytes = codec.from_hex(example) else panic("the example is hex")
+  loaded = each(Permutation.from_bytes(bytes), load_in_pieces(bytes, [1, 0]))
+  expect (loaded.size(), loaded.spacing(), loaded.shortcut_count()) == (4, 2, 2)
+  expect loaded.forward(0) == 2 and loaded.backward(0) == 1
+  expect loaded.cycles() == [[0, 2, 1], [3]]
+}
+
+test "every permutation of up to five items comes back as it was" {
+  set_time_limit(120s)
+  spacing = each(1, 2, 3, 4, 5, 16, Size.largest())
+  for list in all_orders(each(0..=5)) {
+    order = Permutation.from_list(list, spacing)
+    expect_same(Permutation.from_bytes(order.to_bytes()), order)
+    expect_same(load_in_pieces(order.to_bytes(), [1, 0]), order)
+  }
+}
+
+test "a loaded permutation can be swapped, apart from the saved one" {
+  original = Permutation.from_list(rotation(100))
+  var loaded = Permutation.from_bytes(original.to_bytes())
+  expect loaded.shortcut_count() == 7
+  loaded.swap(0, 5)
+  expect loaded.backward(1) == 5 and loaded.backward(6) == 0
+  expect loaded.cycle_from(1) == [1, 2, 3, 4, 5]
+  expect counting(100).all(position => loaded.backward_steps(position) <= 16)
+  expect original.forward(0) == 1
+}
+
+test "shortcuts come back where 5,000 swaps left them" {
+  var rng = random.new(3), order = Permutation.identity(1000, 7)
+  for _ in 0..5000 { order.swap(rng.below(1000), rng.below(1000)) }
+  expect_same(Permutation.from_bytes(order.to_bytes()), order)
+  expect_same(load_in_pieces(order.to_bytes(), [13]), order)
+}
+
+test "any history loads from any pieces" (last: u8, swaps: List<(u8, u8)>, cuts: List<u8>) {
+  set_time_limit(120s)
+  size = Int(last) + 1
+  var order = Permutation.from_list(rotation(size), each(1, 2, 7, 16))
+  if each(false, true) { order = order.then(order) }
+  for (a, b) in swaps { order.swap(Int(a) % size, Int(b) % size) }
+  expect_same(load_in_pieces(order.to_bytes(), cuts.map(cut => Int(cut)) + [1]), order)
+}
+
+// What loading says of some bytes, which has to be the same in both forms.
+fn verdict(bytes: [u8]) -> Text {
+  whole = ("{Permutation.from_bytes(bytes).to_list()}") catch problem { "{problem}" }
+  expect whole == (("{load_in_pieces(bytes, [3, 0]).to_list()}") catch problem { "{problem}" })
+  whole
+}
+
+const cut_short = "the save is cut short"
+const damaged = "the save is damaged"
+
+fn good_save() -> List<u8> { save_by_hand(rotation(100), 16, seven_marks) }
+
+// Replaces the word at a byte, and makes the checksum agree.
+fn forged(take bytes: List<u8>, at: Int, word: u64) -> List<u8> {
+  bytes.store_le64(at, word)
+  with_checksum(bytes[..bytes.size - 8])
+}
+
+test "every incomplete start of a save is cut short, and one more byte is too many" {
+  bytes = each(good_save(), save_by_hand([], 16, []), save_by_hand([0], 1, [0]))
+  for size in 0..bytes.size { expect verdict(bytes[..size]) == cut_short }
+  expect verdict(bytes + [0]) == "more bytes follow the end of the save"
+  expect Permutation.from_bytes(bytes + bytes) fails BadSave.trailing_bytes
+}
+
+test "a save with any one byte changed to any other value is refused" {
+  set_time_limit(120s)
+  var bytes = good_save()
+  for at in 0..bytes.size {
+    for change in 1..=255 {
+      bytes[at] ^= u8(change)
+      expect Permutation.from_bytes(bytes) fails BadSave(_)
+      bytes[at] ^= u8(change)
+    }
+  }
+}
+
+test "other bytes aren't a save, however few they are" {
+  text: Text = each("hello, world".repeat(10), "h", "STEP", "STETPERN")
+  expect verdict(text) == "these bytes aren't a saved permutation"
+}
+
+test "an unknown version is named, whatever follows it" {
+  number: u64 = each(99, 0, 2, (1 << 32) + 1, u64.max_value())
+  bytes = forged(good_save(), 8, number)
+  expect Permutation.from_bytes(bytes) fails BadSave.unknown_version(number)
+  expect verdict(each(copy bytes[..16], bytes[..16] + good_save()[16..]))
+    == "the save is in version {number} of the format, which is unknown"
+}
+
+test "a short input that states a huge size is cut short, and an impossible size is damage" {
+  expect good_save().size < 200
+  expect verdict(forged(good_save(), 16, 1 << 48)) == cut_short
+  expect verdict(forged(good_save(), 16, each((1 << 48) + 1, u64.max_value()))) == damaged
+}
+
+test "a save that's written by hand loads, or has its faulty position named" {
+  expect verdict(save_by_hand([1, 0, 2], 16, [])) == "[1, 0, 2]"
+  expect verdict(save_by_hand([0, 2, 2], 16, [])) == "position 2 is repeated"
+  expect verdict(save_by_hand([1, 2, 3], 16, [])) == "position 0 is missing"
+  expect Permutation.from_bytes(save_by_hand([0, 2, 2], 2, [1])) fails NotAPermutation.repeated(2)
+}
+
+test "every short save is refused just as its list is" {
+  set_time_limit(120s)
+  (size, base) = each((2, 2), (3, 4), (4, 4), (5, 7))
+  for code in 0..base.pow(size) {
+    list = List.filled_by(size, place => code / base.pow(place) % base)
+    expect verdict(save_by_hand(list, 16, []))
+      == (("{Permutation.from_list(list).to_list()}") catch problem { "{problem}" })
+  }
+}
+
+test "forged shortcuts are damage, even if bytes follow" {
+  marked: List<Int> = each([], [0], copy seven_marks[1..], seven_marks + [1], counting(100))
+  bytes = save_by_hand(rotation(100), 16, marked)
+  expect verdict(bytes) == damaged and verdict(bytes + [0]) == damaged
+  expect verdict(save_by_hand([1, 0, 2], 3, [0])) == damaged
+}
+
+test "a forged spacing is damage" {
+  spacing: u64 = each(4, 101, 0, 15, 17, 1 << 56, (1 << 56) + 1, u64.max_value())
+  expect verdict(forged(good_save(), 24, spacing)) == damaged
+}
+
+test "a bit of padding is damage, and so is a repeat that the checksum doesn't cover" {
+  var bytes = save_by_hand([1, 0, 2], 16, [])
+  (at, bit) = each((32, 6), (32, 63), (40, 3), (40, 63))
+  expect verdict(forged(bytes, at, bytes.load_le64(at) | (u64(1) << bit))) == damaged
+  bytes[32] = 0
+  expect verdict(bytes) == damaged
+}
+
+test "shortcuts load from where FORMAT.md tells a writer to put them" {
+  spacing = each(1, 2, 5, 16)
+  for length in spacing..=4 * spacing {
+    count = length.ceil_div(spacing)
+    bytes = save_by_hand(rotation(length), spacing, List.filled_by(count, j => j * length / count))
+    expect Permutation.from_bytes(bytes).to_bytes() == bytes
+  }
+}
+
+test "loading stops at its closure's failure, and passes it on" {
+  good = each(10, good_save().size)
+  var calls = 0
+  expect Permutation.load(() => {
+    calls += 1
+    if calls > 1 { fail DiskFailed {} }
+    copy good_save()[..good]
+  }) fails DiskFailed {}
+
+  expect calls == 2
+}
+
+test "loading doesn't wait for the end of endless bytes" {
+  expect Permutation.load(() => good_save()) fails BadSave.trailing_bytes
+  expect Permutation.load(() => List.filled(1, u8(0))) fails BadSave.not_a_save
 }

@@ -33,6 +33,14 @@ pub fn Packed.zeros(size: Count, width: Width) -> Packed {
   Packed { words: List.filled(words_for(size, width), u64(0)), width, size }
 }
 
+// `words` has the numbers' bits, lowest first, without the spare word.
+pub fn Packed.from_words(take words: List<u64>, size: Count, width: Width) -> Packed {
+  require words.size == (size * width).ceil_div(64)
+
+  words.grow_to(words_for(size, width), 0)
+  Packed { words, width, size }
+}
+
 // What claims call the number at an index.
 pub spec fn Packed.at(self, index: Int) -> Int {
   opaque

@@ -4,7 +4,7 @@
 pub module
 
 import bitset { BitSet }
-import ./format
+import ./format { Contents, Loader }
 import ./mapping { cycle_length, cycle_of, distance, is_one_to_one, walk }
 import ./packed { Packed }
 import ./scout { Scout }
@@ -33,6 +33,10 @@ NotAPermutation is Shown {
     }
   }
 }
+
+// Why some bytes couldn't be loaded: :not_a_save, :unknown_version(version), :cut_short,
+// :trailing_bytes or :damaged.
+pub type BadSave = format.BadSave
 
 // A list or a second permutation didn't have the permutation's size.
 pub data WrongSize { expected: Size, actual: Size }
@@ -168,6 +172,23 @@ pub fn Permutation.identity(size: Count, spacing: Spacing = default_spacing) -> 
   var destinations = Packed.zeros(size, packed.width_below(size))
   for item in 0..size { destinations.set(item, item) }
   with_shortcuts(destinations, spacing)
+}
+
+// Loads what to_bytes or `save` made, with its shortcuts where they were. It checks everything, so
+// the bytes needn't be trusted.
+pub fn Permutation.from_bytes(bytes: [u8]) -> Permutation fails BadSave | NotAPermutation {
+  var loader = Loader.new()
+  loader.add(bytes)
+  from_contents(loader.finish())
+}
+
+// Like from_bytes, for a save that comes in pieces, which may be cut anywhere or be empty.
+// `next_piece` returns none when there are no more.
+pub fn Permutation.load<E>(next_piece: fn() -> List<u8>? fails E) -> Permutation
+    fails BadSave | NotAPermutation | E {
+  var loader = Loader.new()
+  while not loader.has_trailing_bytes and next_piece() is some(piece) { loader.add(piece) }
+  from_contents(loader.finish())
 }
 
 pub fn Permutation.size(self) -> Count { @destinations.size }
@@ -517,6 +538,26 @@ fn with_shortcuts(take destinations: Packed, spacing: Spacing) -> Permutation {
 
   laid = Shortcuts.new(destinations, spacing)
   Permutation { destinations, shortcuts: laid }
+}
+
+fn from_contents(take contents: Contents) -> Permutation fails BadSave | NotAPermutation {
+  Contents { destinations, marks, spacing, has_trailing_bytes } = take contents
+  check_positions(destinations)
+  restored = Shortcuts.restore(destinations, spacing, marks) else fail BadSave.damaged
+  if has_trailing_bytes { fail BadSave.trailing_bytes }
+  Permutation { destinations, shortcuts: restored }
+}
+
+// Refuses what from_fn would. Calling that would pack a second table.
+fn check_positions(destinations: Packed) fails NotAPermutation {
+  var seen = BitSet.new()
+  for item in 0..destinations.size {
+    position = destinations.get(item)
+    if position < destinations.size and not seen.add(position) { fail :repeated(position) }
+  }
+
+  absent = lowest_absent(seen)
+  if absent < destinations.size { fail :missing(absent) }
 }
 
 fn lowest_absent(set: BitSet) -> Size {

@@ -15,6 +15,14 @@ pub fn RankedSet.new(limit: Count) -> RankedSet {
   RankedSet { words: List.filled(limit / 64 + 1, u64(0)), limit }
 }
 
+// `words` has a bit for each position, lowest first.
+pub fn RankedSet.from_words(take words: List<u64>, limit: Count) -> RankedSet {
+  require words.size == limit.ceil_div(64)
+
+  words.grow_to(limit / 64 + 1, 0)
+  RankedSet { words, limit }
+}
+
 // What claims say in place of `has`.
 pub spec fn RankedSet.holds(self, position: Int) -> Bool {
   opaque

@@ -1,0 +1,105 @@
+// Reads a save a byte at a time, so it can't matter where the pieces are cut.
+
+part of format
+
+// Why some bytes were refused.
+pub type BadSave = not_a_save | unknown_version(u64) | cut_short | trailing_bytes | damaged
+
+BadSave is Shown {
+  fn text(self) -> Text {
+    match self {
+      :not_a_save => "these bytes aren't a saved permutation"
+      :unknown_version(number) => "the save is in version {number} of the format, which is unknown"
+      :cut_short => "the save is cut short"
+      :trailing_bytes => "more bytes follow the end of the save"
+      :damaged => "the save is damaged"
+    }
+  }
+}
+
+// What a save says. Its checksum is right, but a forger can choose the rest.
+pub data Contents {
+  destinations: Packed,
+  marks: RankedSet,
+  spacing: Spacing,
+  has_trailing_bytes: Bool,
+}
+
+pub type Loader {
+  count: Size = 0,         // How many bytes of the save it has read.
+  word: [u8; 8] = [0; 8],  // This starts with the last `count % 8` of them.
+  checksum: u32 = 0,
+  size: Count = 0,
+  spacing: Spacing = 1,
+  destinations: List<u64> = [],
+  marks: List<u64> = [],
+  pub readonly has_trailing_bytes: Bool = false,
+}
+
+pub fn Loader.new() -> Loader { Loader {} }
+
+pub fn Loader.add(edit self, piece: [u8]) fails BadSave {
+  for byte in piece {
+    if @is_complete() {
+      @has_trailing_bytes = true
+      return
+    }
+
+    @add_byte(byte)
+  }
+}
+
+pub fn Loader.finish(take self) -> Contents fails BadSave {
+  if not @is_complete() { fail :cut_short }
+  if has_stray_bits(@destinations, destination_bits(@size)) or has_stray_bits(@marks, @size) {
+    fail :damaged
+  }
+
+  Contents {
+    destinations: Packed.from_words(take @destinations, @size, packed.width_below(@size)),
+    marks: RankedSet.from_words(take @marks, @size),
+    spacing: @spacing,
+    has_trailing_bytes: @has_trailing_bytes,
+  }
+}
+
+fn Loader.is_complete(self) -> Bool { @count % 8 == 0 and @count == byte_count(@size) }
+
+inline fn Loader.add_byte(edit self, byte: u8) fails BadSave {
+  if @count < magic.size and byte != magic[@count] { fail :not_a_save }
+  @word[@count % 8] = byte
+  if @count % 8 == 7 { @read_word(@count / 8) }
+  @count += 1
+}
+
+fn Loader.read_word(edit self, index: Size) fails BadSave {
+  word = @word.load_le64(0)
+  match index {
+    0 => {}
+    1 => if word != version { fail :unknown_version(word) }
+    2 => @size = Count.of(word) else fail :damaged
+    3 => @spacing = Spacing.of(word) else fail :damaged
+    _ if index < destinations_end(@size) =>
+      push_word(edit @destinations, word, destination_bits(@size))
+    _ if index < marks_end(@size) => push_word(edit @marks, word, @size)
+    else => if word != @checksum { fail :damaged }
+  }
+
+  @checksum = crc.crc32(@checksum, @word)
+}
+
+// The stated size may be a lie, so a row only gets room for this many times what has arrived. The
+// last move then copies a 16th of the row, which is at most 3 of an item's 48 bits.
+const growth = 16
+
+fn push_word(edit row: List<u64>, word: u64, bits: Size) {
+  // This counts the spare words that from_words adds, so that it won't move the row again.
+  var room = bits / 64 + 2
+  while room / growth > row.size { room /= growth }
+  row.reserve_exact(room - row.size)
+  row.push(word)
+}
+
+fn has_stray_bits(row: [u64], bits: Size) -> Bool {
+  row.last() is some(word) and word != without_padding(row, bits, row.size - 1)
+}
