@@ -21,6 +21,7 @@ pub fn Shortcuts.restore(next: Packed, spacing: Spacing, marks: RankedSet) -> Sh
 
   var shortcuts = Shortcuts { spacing, previous }, served = set_with_room(next.size)
   if not shortcuts.link_all(next, edit served) { return none }
+  if spacing > next.size { return shortcuts }  // Every cycle is short, so none has to be walked.
   for start in 0..next.size {
     if not served.has(start) and not shortcuts.serves(next, start, edit served) { return none }
   }

@@ -1,6 +1,7 @@
 // Times each call on a random permutation. Its arguments are the size and the spacing.
 
 import random
+import streams
 import ../permutation { Count, Permutation, Spacing }
 
 const lookups = 200_000
@@ -36,6 +37,18 @@ fn print_memory(order: Permutation) {
   )
 }
 
+fn time_saving_and_loading(order: Permutation) {
+  bytes = timed("to_bytes", order.size(), "item", () => order.to_bytes())
+  _ = timed("from_bytes", order.size(), "item", () => Permutation.from_bytes(bytes))
+  var at: Size = 0
+  _ = timed(
+    "load",
+    order.size(),
+    "item",
+    () => Permutation.load(() => streams.next_from(bytes, edit at)),
+  )
+}
+
 fn run(size: Count, spacing: Spacing) {
   var rng = random.new(1), checksum = 0
   var order = timed(
@@ -45,6 +58,7 @@ fn run(size: Count, spacing: Spacing) {
     () => Permutation.from_fn(size, item => scramble(item, size), spacing),
   )
   print_memory(order)
+  time_saving_and_loading(order)
   timed(
     "forward",
     lookups,
