@@ -2,6 +2,7 @@
 // with a plain list.
 
 import random
+import streams
 import ../permutation { Permutation }
 
 const size = 1_200_001
@@ -10,8 +11,27 @@ fn verify(is_true: Bool, what: Str) {
   if not is_true { panic("wrong: {what}") }
 }
 
+fn saved_and_loaded(order: Permutation) -> Permutation {
+  bytes = order.to_bytes()
+  verify(bytes.size <= order.memory_bytes() + 100, "the size of a save")
+  var at: Size = 0
+  loaded = Permutation.load(() => streams.next_from(bytes, edit at))
+  verify(loaded == order and loaded.to_bytes() == bytes, "a loaded permutation")
+  for position in 0..size by 7 {
+    verify(loaded.backward_steps(position) == order.backward_steps(position), "its steps")
+  }
+
+  loaded
+}
+
 fn exercise(take list: List<Int>, edit rng: random.Rng) {
   var order = Permutation.from_list(list)
+  swap_and_compare(edit order, edit list, edit rng)
+  var loaded = saved_and_loaded(order)
+  swap_and_compare(edit loaded, edit list, edit rng)
+}
+
+fn swap_and_compare(edit order: Permutation, edit list: [Int], edit rng: random.Rng) {
   for _ in 0..50_000 {
     (a, b) = (rng.below(size), rng.below(size))
     order.swap(a, b)

@@ -3,8 +3,9 @@
 
 import random
 import runtime
+import streams
 import tasks
-import ../permutation { Permutation, Spacing }
+import ../permutation { BadSave, Permutation, Spacing }
 
 const width = 18
 const size = 1 << width
@@ -110,6 +111,30 @@ fn borrow_only_a_few_bits() {
   })
 }
 
+// These may borrow a megabyte more, but a quarter of that is enough.
+fn save_and_load_in_little_room() {
+  order = Permutation.from_fn(large_size, item => (item + 1) % large_size)
+  (bytes, piece_room) = (order.to_bytes(), 250_000)
+  tasks.isolated(tasks.Limits { memory: piece_room }, f: () => order.save(_ => {}))
+  in_little_room(order.memory_bytes() + piece_room, () => {
+    var at: Size = 0
+    if Permutation.load(() => streams.next_from(bytes, edit at)) != order {
+      panic("it didn't load as it was saved")
+    }
+  })
+}
+
+// A stated size gets room only as its bytes arrive.
+fn refuse_a_false_size(stated: u64, arrived: Int) {
+  var bytes = Permutation.identity(0).to_bytes()
+  bytes.store_le64(16, stated)
+  bytes.grow_to(arrived, 0)
+  tasks.isolated(tasks.Limits { memory: 17 * arrived + allocator_bytes }, f: () => {
+    _ = Permutation.from_bytes(bytes) catch BadSave.cut_short { return }
+    panic("{arrived} bytes loaded as {stated} items")
+  })
+}
+
 fn main() {
   limits = tasks.Limits { memory: 1 << 26 }
   for spacing in spacings {
@@ -118,4 +143,8 @@ fn main() {
 
   tasks.isolated(limits, f: () => crowd_each_row_in_turn())
   borrow_only_a_few_bits()
+  save_and_load_in_little_room()
+  for bits in 20..=48 {
+    for arrived in [199, 1_000_000] { refuse_a_false_size(u64(1) << bits, arrived) }
+  }
 }
