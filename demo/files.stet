@@ -1,0 +1,33 @@
+// Saves a permutation to a file and loads it again, a piece at a time, so that the whole save is
+// never in memory. To try it, run `stet run demo/files.stet`.
+
+import io
+import ../permutation { BadSave, Permutation }
+
+// The file keeps its old contents unless the whole save is written.
+fn save_to_file(order: Permutation, path: Path) { io.save_with(path, add => order.save(add)) }
+
+fn load_from_file(path: Path) -> Permutation {
+  var file = io.reader(path)
+  Permutation.load(() => file.next())
+}
+
+fn main() {
+  var order = Permutation.from_fn(100_000, item => (item + 1) % 100_000)
+  order.swap(0, 5)
+
+  io.with_temp_folder(folder => {
+    path: Path = "{folder}/order.perm"
+    save_to_file(order, path)
+    Console.print("Saved {io.open(path).size()} bytes")
+
+    loaded = load_from_file(path)
+    Console.print("The loaded one is equal: {loaded == order}")
+    Console.print("Item {loaded.backward(1)} came to position 1")
+
+    io.open_to_write(path).resize(1000)
+    _ = load_from_file(path) catch BadSave(problem) {
+      Console.print("Part of the file is refused: {problem}")
+    }
+  })
+}
