@@ -23,6 +23,10 @@ fn destination_bits(size: Count) -> Size { size * packed.width_below(size) }
 
 pub fn byte_count(size: Count) -> Size { (marks_end(size) + 1) * 8 }
 
+pub spec fn are_saveable(destinations: Packed, marks: RankedSet) -> Bool {
+  destinations.width == packed.width_below(destinations.size) and marks.limit == destinations.size
+}
+
 // A piece is at most 64 KB.
 const piece_words = 8192
 

@@ -16,6 +16,11 @@ spec fn Shortcuts.fits(self, next: Packed) -> Bool {
 
 pub spec fn Shortcuts.holds(self, position: Int) -> Bool { @previous.holds(position) }
 
+// It has this spacing, and shortcuts at just these positions.
+pub spec fn Shortcuts.matches(self, spacing: Int, marks: RankedSet) -> Bool {
+  @spacing == spacing and @previous.keys.is_same_as(marks)
+}
+
 // A position's cycle has a shortcut, or is too short to need one.
 spec fn Shortcuts.is_served(self, next: Packed, position: Int) -> Bool {
   opaque

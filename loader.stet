@@ -26,8 +26,9 @@ pub data Contents {
 }
 
 pub type Loader {
-  count: Size = 0,         // How many bytes of the save it has read.
-  word: [u8; 8] = [0; 8],  // This starts with the last `count % 8` of them.
+  words_read: Size = 0,
+  word: [u8; 8] = [0; 8],
+  filled: Size = 0,  // How many bytes of the next word have arrived.
   checksum: u32 = 0,
   size: Count = 0,
   spacing: Spacing = 1,
@@ -35,10 +36,16 @@ pub type Loader {
   marks: List<u64> = [],
   pub readonly has_trailing_bytes: Bool = false,
 }
+  claim @filled < 8 and @words_read * 8 + @filled <= byte_count(@size)
+  claim @destinations.size == max(min(@words_read, destinations_end(@size)) - header_end, 0)
+  claim @marks.size == max(min(@words_read, marks_end(@size)) - destinations_end(@size), 0)
 
 pub fn Loader.new() -> Loader { Loader {} }
 
 pub fn Loader.add(edit self, piece: [u8]) fails BadSave {
+  claim never panics
+  claim terminates
+
   for byte in piece {
     if @is_complete() {
       @has_trailing_bytes = true
@@ -50,6 +57,9 @@ pub fn Loader.add(edit self, piece: [u8]) fails BadSave {
 }
 
 pub fn Loader.finish(take self) -> Contents fails BadSave {
+  claim never panics
+  claim if succeeds { are_saveable(result.destinations, result.marks) }
+
   if not @is_complete() { fail :cut_short }
   if has_stray_bits(@destinations, destination_bits(@size)) or has_stray_bits(@marks, @size) {
     fail :damaged
@@ -63,17 +73,23 @@ pub fn Loader.finish(take self) -> Contents fails BadSave {
   }
 }
 
-fn Loader.is_complete(self) -> Bool { @count % 8 == 0 and @count == byte_count(@size) }
+fn Loader.is_complete(self) -> Bool { @filled == 0 and @words_read > marks_end(@size) }
 
 inline fn Loader.add_byte(edit self, byte: u8) fails BadSave {
-  if @count < magic.size and byte != magic[@count] { fail :not_a_save }
-  @word[@count % 8] = byte
-  if @count % 8 == 7 { @read_word(@count / 8) }
-  @count += 1
+  proved require not @is_complete()
+  claim never panics
+
+  if @words_read == 0 and byte != magic[@filled] { fail :not_a_save }
+  @word[@filled] = byte
+  @filled = (@filled + 1) % 8
+  if @filled == 0 { @read_word() }
 }
 
-fn Loader.read_word(edit self, index: Size) fails BadSave {
-  word = @word.load_le64(0)
+fn Loader.read_word(edit self) fails BadSave {
+  proved require @filled == 0 and not @is_complete()
+  claim never panics
+
+  (index, word) = (@words_read, @word.load_le64(0))
   match index {
     0 => {}
     1 => if word != version { fail :unknown_version(word) }
@@ -86,6 +102,7 @@ fn Loader.read_word(edit self, index: Size) fails BadSave {
   }
 
   @checksum = crc.crc32(@checksum, @word)
+  @words_read += 1
 }
 
 // The stated size may be a lie, so a row only gets room for this many times what has arrived. The
@@ -93,6 +110,11 @@ fn Loader.read_word(edit self, index: Size) fails BadSave {
 const growth = 16
 
 fn push_word(edit row: List<u64>, word: u64, bits: Size) {
+  proved require row.size < bits.ceil_div(64)
+  claim never panics
+  claim terminates
+  claim row == old row + [word]
+
   // This counts the spare words that from_words adds, so that it won't move the row again.
   var room = bits / 64 + 2
   while room / growth > row.size { room /= growth }

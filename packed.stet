@@ -50,6 +50,10 @@ pub spec fn Packed.at(self, index: Int) -> Int {
   if 0 <= index < @size { Int(bits_at(@words, index * @width, @width)) } else { 0 }
 }
 
+pub spec fn Packed.is_same_as(self, other: Packed) -> Bool {
+  @size == other.size and every index in 0..@size { @at(index) == other.at(index) }
+}
+
 pub inline fn Packed.get(self, index: Int) -> Size {
   require 0 <= index < @size
   claim result == @at(index)

@@ -177,6 +177,9 @@ pub fn Permutation.identity(size: Count, spacing: Spacing = default_spacing) -> 
 // Loads what to_bytes or `save` made, with its shortcuts where they were. It checks everything, so
 // the bytes needn't be trusted.
 pub fn Permutation.from_bytes(bytes: [u8]) -> Permutation fails BadSave | NotAPermutation {
+  claim never panics
+  claim terminates
+
   var loader = Loader.new()
   loader.add(bytes)
   from_contents(loader.finish())
@@ -541,6 +544,10 @@ fn with_shortcuts(take destinations: Packed, spacing: Spacing) -> Permutation {
 }
 
 fn from_contents(take contents: Contents) -> Permutation fails BadSave | NotAPermutation {
+  proved require format.are_saveable(contents.destinations, contents.marks)
+  claim never panics
+  claim terminates
+
   Contents { destinations, marks, spacing, has_trailing_bytes } = take contents
   check_positions(destinations)
   restored = Shortcuts.restore(destinations, spacing, marks) else fail BadSave.damaged
@@ -550,14 +557,65 @@ fn from_contents(take contents: Contents) -> Permutation fails BadSave | NotAPer
 
 // Refuses what from_fn would. Calling that would pack a second table.
 fn check_positions(destinations: Packed) fails NotAPermutation {
-  var seen = BitSet.new()
-  for item in 0..destinations.size {
-    position = destinations.get(item)
-    if position < destinations.size and not seen.add(position) { fail :repeated(position) }
+  spec size = destinations.size
+
+  claim never panics
+  claim terminates
+  claim succeeds == is_one_to_one(destinations)
+  claim if fails :missing(position) {
+    position < size and every item in 0..size { destinations.at(item) != position }
   }
 
-  absent = lowest_absent(seen)
-  if absent < destinations.size { fail :missing(absent) }
+  claim if fails :repeated(position) {
+    position < size and any second in 0..size {
+      destinations.at(second) == position
+        and any first in 0..second { destinations.at(first) == position }
+    }
+  }
+
+  var seen = BitSet.new(), has_stray = false
+  spec var placed = List<Int>()
+  for item in 0..destinations.size {
+    invariant every position in 0..size { seen.has(position) == placed.has(position) }
+    invariant not seen.has(size)
+    invariant if has_stray {
+      placed.size < item and not is_one_to_one(destinations)
+    } else {
+      placed.size == item
+    }
+
+    invariant if not has_stray {
+      every a in 0..item {
+        destinations.at(a) < size
+          and seen.has(destinations.at(a))
+          and every b in 0..a { destinations.at(a) != destinations.at(b) }
+      }
+    }
+
+    invariant every position in 0..size {
+      seen.has(position) == any earlier in 0..item { destinations.at(earlier) == position }
+    }
+
+    position = destinations.get(item)
+    if position >= destinations.size {
+      has_stray = true
+      continue
+    }
+
+    if not seen.add(position) { fail :repeated(position) }
+    spec placed = placed + [position]
+  }
+
+  if has_stray {
+    absent = lowest_absent(seen)
+    prove absent < size by {
+      if absent >= size {
+        pigeonhole(range_list(0, size), position => position, placed)
+      }
+    }
+
+    fail :missing(absent)
+  }
 }
 
 fn lowest_absent(set: BitSet) -> Size {

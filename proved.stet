@@ -86,3 +86,22 @@ pub fn outlines(order: Permutation) -> List<(Int, Int)> {
   order.each_cycle((start, length) => found.push((start, length)))
   found
 }
+
+// Whatever pieces are loaded, they're refused, or else the main promise holds after more swaps.
+pub fn loaded_finds_item(pieces: [List<u8>], swaps: [(Size, Size)], item: Size) -> Bool {
+  claim never panics
+  claim terminates
+  claim result
+
+  var given: Size = 0
+  var order = Permutation.load(() => {
+    if given >= pieces.size { return none }
+    given += 1
+    pieces[given - 1]
+  }) catch _ {
+    return true
+  }
+
+  if item >= order.size() or swaps.any(((a, b)) => max(a, b) >= order.size()) { return true }
+  finds_item_after_swaps(edit order, swaps, item)
+}

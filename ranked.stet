@@ -30,6 +30,11 @@ pub spec fn RankedSet.holds(self, position: Int) -> Bool {
   0 <= position < @words.size * 64 and has_bit(@words[position / 64], position % 64)
 }
 
+pub spec fn RankedSet.is_same_as(self, other: RankedSet) -> Bool {
+  @limit == other.limit
+    and every position in 0..@limit { @holds(position) == other.holds(position) }
+}
+
 // How many members are in `from..to`.
 pub spec fn RankedSet.held_in(self, from: Int, to: Int) -> Int {
   decreases max(to - from, 0)

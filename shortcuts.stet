@@ -6,12 +6,18 @@
 
 import bitset { BitSet }
 import ./mapping { cycle_length, cycle_of, distance, is_one_to_one, walk }
-import ./packed { Packed }
+import ./packed { Count, Packed }
 import ./ranked { RankedSet }
 import ./sparse { SparseMap }
 import ./tour { Tour }
 
-part layout, restoring, proofs/counting, proofs/gaps, proofs/laying, proofs/swapping
+part layout
+part restoring
+part proofs/counting
+part proofs/gaps
+part proofs/laying
+part proofs/restoring
+part proofs/swapping
 
 pub type Spacing = Size where it >= 1
 

@@ -4,7 +4,6 @@
 // after.
 
 import ./model { counting, cycles_of }
-import ./packed { Count }
 
 // The rule at the top of shortcuts.stet, checked on a plain list.
 fn is_legal(shortcuts: Shortcuts, list: [Int]) -> Bool {
