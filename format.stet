@@ -6,7 +6,7 @@ import ./packed { Count, Packed }
 import ./ranked { RankedSet }
 import ./shortcuts { Spacing }
 
-part loader
+part format_rules, loader, proofs/writing
 
 const magic: [u8] = "STETPERM"
 const version: u64 = 1
@@ -23,32 +23,65 @@ fn destination_bits(size: Count) -> Size { size * packed.width_below(size) }
 
 pub fn byte_count(size: Count) -> Size { (marks_end(size) + 1) * 8 }
 
-pub spec fn are_saveable(destinations: Packed, marks: RankedSet) -> Bool {
-  destinations.width == packed.width_below(destinations.size) and marks.limit == destinations.size
-}
-
 // A piece is at most 64 KB.
 const piece_words = 8192
 
 // `marks` has the positions of the shortcuts.
 pub fn write<E>(destinations: Packed, marks: RankedSet, spacing: Spacing, add: fn([u8]) fails E)
     fails E {
-  end = marks_end(destinations.size)
-  var checksum: u32 = 0
-  for first in 0..end by piece_words {
-    var piece = List<u8>()
-    for index in first..min(first + piece_words, end) {
-      piece.put_le64(word_to_write(destinations, marks, spacing, index))
-    }
+  proved require are_saveable(destinations, marks)
 
+  spec whole = encoding(destinations, marks, spacing)
+  proof encoding_is_a_save(destinations, marks, spacing)
+  end = marks_end(destinations.size)
+  var checksum: u32 = 0, written: Size = 0
+  while written < end {
+    invariant written <= end and checksum == checksum_before(whole, written)
+
+    next = min(written + piece_words, end)
+    piece = make_piece(destinations, marks, spacing, written, next)
+    proof checksum_goes_on(whole, written, next)
     checksum = crc.crc32(checksum, piece)
     add(piece)
+    written = next
   }
 
+  proof word_has_its_bytes(whole, end)
+  prove u64(checksum).le_bytes() == whole[end * 8..]
   add(u64(checksum).le_bytes())
 }
 
+fn make_piece(
+  destinations: Packed,
+  marks: RankedSet,
+  spacing: Spacing,
+  from: Size,
+  to: Size,
+) -> List<u8> {
+  spec whole = encoding(destinations, marks, spacing)
+
+  proved require are_saveable(destinations, marks) and from <= to <= marks_end(destinations.size)
+  claim never panics
+  claim to * 8 <= whole.size and result == whole[from * 8..to * 8]
+
+  proof encoding_is_a_save(destinations, marks, spacing)
+  var piece = List<u8>()
+  for index in from..to {
+    invariant piece == whole[from * 8..index * 8]
+
+    proof word_has_its_bytes(whole, index)
+    prove word_at(whole, index) == saved_word(destinations, marks, spacing, index)
+    piece.put_le64(word_to_write(destinations, marks, spacing, index))
+  }
+
+  piece
+}
+
 fn word_to_write(destinations: Packed, marks: RankedSet, spacing: Spacing, index: Size) -> u64 {
+  proved require are_saveable(destinations, marks) and index < marks_end(destinations.size)
+  claim never panics
+  claim result == saved_word(destinations, marks, spacing, index)
+
   size = destinations.size
   if index < header_end {
     [magic.load_le64(0), version, u64(size), u64(spacing)][index]

@@ -51,6 +51,8 @@ WrongSize is Shown {
 pub type Permutation { destinations: Packed, shortcuts: Shortcuts }
   claim is_one_to_one(@destinations)
   claim @destinations.size <= 1 << @destinations.width
+  claim @destinations.width == packed.width_below(@destinations.size)
+  claim @shortcuts.previous.keys.limit == @destinations.size
   claim @shortcuts.is_legal(@destinations)
 
 // Two are equal if they reorder alike, whatever their spacing and wherever their shortcuts are.
@@ -515,10 +517,25 @@ pub fn Permutation.to_list(self) -> List<Int> {
 
 // The bytes that from_bytes takes. FORMAT.md describes them.
 pub fn Permutation.to_bytes(self) -> List<u8> {
+  claim never panics
+  claim terminates
+  claim result == @saved_bytes()
+
+  spec whole = @saved_bytes()
   var bytes = List<u8>()
   bytes.reserve_exact(format.byte_count(@size()))
-  @save(piece => bytes.extend(piece))
+  @save(piece => {
+    invariant bytes.is_prefix_of(whole)
+
+    bytes.extend(piece)
+  })
+
   bytes
+}
+
+// What claims call its save.
+pub spec fn Permutation.saved_bytes(self) -> [u8] {
+  format.encoding(@destinations, @shortcuts.previous.keys, @spacing())
 }
 
 // Hands the same bytes to `add` in pieces of at most 64 KB, until it fails.
@@ -537,6 +554,7 @@ fn Permutation.check_size(self, size: Size) {
 
 fn with_shortcuts(take destinations: Packed, spacing: Spacing) -> Permutation {
   proved require is_one_to_one(destinations) and destinations.size <= 1 << destinations.width
+  proved require destinations.width == packed.width_below(destinations.size)
   claim identical(result.destinations, old destinations) and result.spacing() == spacing
 
   laid = Shortcuts.new(destinations, spacing)
