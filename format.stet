@@ -6,7 +6,7 @@ import ./packed { Count, Packed }
 import ./ranked { RankedSet }
 import ./shortcuts { Spacing }
 
-part format_rules, loader, proofs/writing
+part format_rules, loader, proofs/loading, proofs/writing
 
 const magic: [u8] = "STETPERM"
 const version: u64 = 1

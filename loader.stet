@@ -40,31 +40,82 @@ pub type Loader {
   claim @destinations.size == max(min(@words_read, destinations_end(@size)) - header_end, 0)
   claim @marks.size == max(min(@words_read, marks_end(@size)) - destinations_end(@size), 0)
 
-pub fn Loader.new() -> Loader { Loader {} }
+pub fn Loader.new() -> Loader {
+  claim result.position() == 0 and not result.has_trailing_bytes
+  claim every bytes: List<u8> { result.has_read(bytes) }
+
+  Loader {}
+}
+
+// How many bytes it has read, apart from any that follow the save.
+pub spec fn Loader.position(self) -> Int { @words_read * 8 + @filled }
 
 pub fn Loader.add(edit self, piece: [u8]) fails BadSave {
+  spec start = (old self).position()
+
+  proved require not @has_trailing_bytes
   claim never panics
   claim terminates
+  claim if succeeds {
+    if @has_trailing_bytes {
+      @is_complete() and @position() < start + piece.size
+    } else {
+      @position() == start + piece.size
+    }
+  }
 
-  for byte in piece {
+  claim every bytes: List<u8> {
+    if succeeds and (old self).has_read(bytes) and appears_at(bytes, piece, start) {
+      @has_read(bytes)
+    }
+  }
+
+  claim every bytes: List<u8> {
+    if is_intact(bytes) and (old self).has_read(bytes) and agrees_at(bytes, piece, start) {
+      succeeds and @has_read(bytes)
+    }
+  }
+
+  for i in 0..piece.size {
+    invariant not @has_trailing_bytes and @position() == start + i
+    invariant every bytes: List<u8> {
+      if (old self).has_read(bytes) and appears_at(bytes, piece, start) { @has_read(bytes) }
+    }
+
+    invariant every bytes: List<u8> {
+      if is_intact(bytes) and (old self).has_read(bytes) and agrees_at(bytes, piece, start) {
+        @has_read(bytes)
+      }
+    }
+
     if @is_complete() {
       @has_trailing_bytes = true
       return
     }
 
-    @add_byte(byte)
+    @add_byte(piece[i])
   }
 }
 
 pub fn Loader.finish(take self) -> Contents fails BadSave {
   claim never panics
-  claim if succeeds { are_saveable(result.destinations, result.marks) }
-
-  if not @is_complete() { fail :cut_short }
-  if has_stray_bits(@destinations, destination_bits(@size)) or has_stray_bits(@marks, @size) {
-    fail :damaged
+  claim if not (old self).is_complete() { fails :cut_short }
+  claim if succeeds {
+    are_saveable(result.destinations, result.marks)
+      and (old self).position() == byte_count(result.destinations.size)
+      and result.has_trailing_bytes == old @has_trailing_bytes
   }
 
+  claim every bytes: List<u8> {
+    if succeeds and (old self).has_read(bytes) {
+      starts_with_save(bytes, result.destinations, result.marks, result.spacing)
+    }
+  }
+
+  claim if (old self).is_complete() and (old self).is_padded() { succeeds }
+
+  if not @is_complete() { fail :cut_short }
+  if not @is_padded() { fail :damaged }
   Contents {
     destinations: Packed.from_words(take @destinations, @size, packed.width_below(@size)),
     marks: RankedSet.from_words(take @marks, @size),
@@ -75,9 +126,20 @@ pub fn Loader.finish(take self) -> Contents fails BadSave {
 
 fn Loader.is_complete(self) -> Bool { @filled == 0 and @words_read > marks_end(@size) }
 
+fn Loader.is_padded(self) -> Bool {
+  ends_in_zeros(@destinations, destination_bits(@size)) and ends_in_zeros(@marks, @size)
+}
+
 inline fn Loader.add_byte(edit self, byte: u8) fails BadSave {
   proved require not @is_complete()
   claim never panics
+  claim @has_trailing_bytes == old @has_trailing_bytes
+  claim if succeeds { @position() == (old self).position() + 1 }
+  claim every bytes: List<u8> {
+    if (old self).has_read(bytes) and bytes.get((old self).position()) == byte {
+      if succeeds { @has_read(bytes) } else { not is_intact(bytes) }
+    }
+  }
 
   if @words_read == 0 and byte != magic[@filled] { fail :not_a_save }
   @word[@filled] = byte
@@ -88,7 +150,15 @@ inline fn Loader.add_byte(edit self, byte: u8) fails BadSave {
 fn Loader.read_word(edit self) fails BadSave {
   proved require @filled == 0 and not @is_complete()
   claim never panics
+  claim @filled == 0 and @has_trailing_bytes == old @has_trailing_bytes
+  claim if succeeds { @words_read == old @words_read + 1 }
+  claim every bytes: List<u8> {
+    if (old self).has_next_word(bytes) {
+      if succeeds { @has_read_words(bytes) } else { not is_intact(bytes) }
+    }
+  }
 
+  proof reads_next_word(self)
   (index, word) = (@words_read, @word.load_le64(0))
   match index {
     0 => {}
@@ -122,6 +192,6 @@ fn push_word(edit row: List<u64>, word: u64, bits: Size) {
   row.push(word)
 }
 
-fn has_stray_bits(row: [u64], bits: Size) -> Bool {
-  row.last() is some(word) and word != without_padding(row, bits, row.size - 1)
+fn ends_in_zeros(row: [u64], bits: Size) -> Bool {
+  row.is_empty() or row.last() == without_padding(row, bits, row.size - 1)
 }

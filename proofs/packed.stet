@@ -2,7 +2,7 @@
 
 part of packed
 
-spec fn is_set(words: [u64], bit: Int) -> Bool {
+pub spec fn is_set(words: [u64], bit: Int) -> Bool {
   0 <= bit < words.size * 64 and has_bit(words[bit / 64], bit % 64)
 }
 
@@ -39,6 +39,15 @@ proof fn same_bits_read_alike(a: [u64], a_start: Int, b: [u64], b_start: Int, wi
 
   prove every k in 0..64 {
     has_bit(bits_at(a, a_start, width), k) == has_bit(bits_at(b, b_start, width), k)
+  }
+}
+
+pub proof fn same_bits_are_same_numbers(a: Packed, b: Packed) {
+  require a.size == b.size, a.width == b.width
+  require every bit in 0..a.size * a.width { is_set(a.words, bit) == is_set(b.words, bit) }
+  claim every index in 0..a.size { a.at(index) == b.at(index) } by {
+    prove index * a.width + a.width <= a.size * a.width
+    same_bits_read_alike(a.words, index * a.width, b.words, index * a.width, a.width)
   }
 }
 
