@@ -73,6 +73,13 @@ spec fn Shortcuts.owner(self, next: Packed, position: Int) -> Int {
   @previous.at(@stop(next, position))
 }
 
+// The length of the gap that a position is in, or of its cycle if that has no shortcuts.
+pub spec fn Shortcuts.gap_around(self, next: Packed, position: Int) -> Int {
+  opaque
+
+  @reach(next, if @holds(@stop(next, position)) { @owner(next, position) } else { position })
+}
+
 // `start` is a shortcut, unless its cycle has none.
 spec fn Shortcuts.can_lay_from(self, next: Packed, start: Int) -> Bool {
   @fits(next) and 0 <= start < next.size and (@holds(start) or not @holds(@stop(next, start)))

@@ -124,9 +124,9 @@ pub fn Loader.finish(take self) -> Contents fails BadSave {
   }
 }
 
-fn Loader.is_complete(self) -> Bool { @filled == 0 and @words_read > marks_end(@size) }
+pub fn Loader.is_complete(self) -> Bool { @filled == 0 and @words_read > marks_end(@size) }
 
-fn Loader.is_padded(self) -> Bool {
+pub fn Loader.is_padded(self) -> Bool {
   ends_in_zeros(@destinations, destination_bits(@size)) and ends_in_zeros(@marks, @size)
 }
 

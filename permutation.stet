@@ -181,10 +181,23 @@ pub fn Permutation.identity(size: Count, spacing: Spacing = default_spacing) -> 
 pub fn Permutation.from_bytes(bytes: [u8]) -> Permutation fails BadSave | NotAPermutation {
   claim never panics
   claim terminates
+  claim if succeeds { result.saved_bytes() == bytes }
+  claim every saved: Permutation {
+    if bytes == saved.to_bytes() { succeeds and result.is_copy_of(saved) }
+  }
 
+  claim every saved: Permutation {
+    if is_shorter_start(bytes, saved.to_bytes()) { fails BadSave.cut_short }
+  }
+
+  claim every saved: Permutation {
+    if is_shorter_start(saved.to_bytes(), bytes) { fails BadSave.trailing_bytes }
+  }
+
+  proof saves_are_intact()
   var loader = Loader.new()
   loader.add(bytes)
-  from_contents(loader.finish())
+  finish_loading(loader)
 }
 
 // Like from_bytes, for a save that comes in pieces, which may be cut anywhere or be empty.
@@ -193,7 +206,7 @@ pub fn Permutation.load<E>(next_piece: fn() -> List<u8>? fails E) -> Permutation
     fails BadSave | NotAPermutation | E {
   var loader = Loader.new()
   while not loader.has_trailing_bytes and next_piece() is some(piece) { loader.add(piece) }
-  from_contents(loader.finish())
+  finish_loading(loader)
 }
 
 pub fn Permutation.size(self) -> Count { @destinations.size }
@@ -538,6 +551,35 @@ pub spec fn Permutation.saved_bytes(self) -> [u8] {
   format.encoding(@destinations, @shortcuts.previous.keys, @spacing())
 }
 
+// They have the same reordering and spacing, and shortcuts at the same positions.
+pub spec fn Permutation.is_copy_of(self, other: Permutation) -> Bool {
+  @destinations.is_same_as(other.destinations)
+    and @shortcuts.matches(other.spacing(), other.shortcuts.previous.keys)
+}
+
+// Such a copy is equal, and its lookups cost the same.
+pub proof fn copies_look_alike(copied: Permutation, original: Permutation) {
+  require copied.is_copy_of(original)
+  claim copied == original and copied.spacing() == original.spacing()
+  claim copied.shortcut_count() == original.shortcut_count()
+  claim every position in 0..original.size() {
+    copied.backward_steps(position) == original.backward_steps(position)
+  } by {
+    copy_takes_the_same_steps(copied, original, position)
+  }
+}
+
+// A save with any one byte changed is refused.
+pub proof fn changed_byte_is_refused(order: Permutation, changed: [u8], at: Size) {
+  require at < changed.size, changed.size == order.to_bytes().size
+  require changed == order.to_bytes().with_item_at(at, changed[at]),
+    changed[at] != order.to_bytes()[at]
+  claim Permutation.from_bytes(changed) fails _
+
+  saves_are_intact()
+  format.changed_byte_shows(order.to_bytes(), at, changed[at])
+}
+
 // Hands the same bytes to `add` in pieces of at most 64 KB, until it fails.
 pub fn Permutation.save<E>(self, add: fn([u8]) fails E) fails E {
   format.write(@destinations, @shortcuts.previous.keys, @spacing(), add)
@@ -561,15 +603,36 @@ fn with_shortcuts(take destinations: Packed, spacing: Spacing) -> Permutation {
   Permutation { destinations, shortcuts: laid }
 }
 
-fn from_contents(take contents: Contents) -> Permutation fails BadSave | NotAPermutation {
-  proved require format.are_saveable(contents.destinations, contents.marks)
+fn finish_loading(take loader: Loader) -> Permutation fails BadSave | NotAPermutation {
   claim never panics
   claim terminates
+  claim if succeeds { not (old loader).has_trailing_bytes }
+  claim every bytes: List<u8> {
+    if succeeds and (old loader).has_read(bytes) and (old loader).position() == bytes.size {
+      result.saved_bytes() == bytes
+    }
+  }
 
+  claim every saved: Permutation {
+    if (old loader).has_read(saved.to_bytes()) {
+      if (old loader).position() < saved.to_bytes().size {
+        fails BadSave.cut_short
+      } else if (old loader).has_trailing_bytes {
+        fails BadSave.trailing_bytes
+      } else {
+        succeeds and result.is_copy_of(saved)
+      }
+    }
+  }
+
+  proof can_finish_each_save(loader)
+  contents = loader.finish()
+  proof contents_are_as_saved(contents)
   Contents { destinations, marks, spacing, has_trailing_bytes } = take contents
   check_positions(destinations)
   restored = Shortcuts.restore(destinations, spacing, marks) else fail BadSave.damaged
   if has_trailing_bytes { fail BadSave.trailing_bytes }
+  proof format.saves_again_alike(destinations, marks, restored.previous.keys, spacing)
   Permutation { destinations, shortcuts: restored }
 }
 
@@ -642,6 +705,10 @@ fn lowest_absent(set: BitSet) -> Size {
   var number: Size = 0
   while set.has(number) { number += 1 }
   number
+}
+
+spec fn is_shorter_start(start: [u8], whole: [u8]) -> Bool {
+  start.size < whole.size and start.is_prefix_of(whole)
 }
 
 // The set has all of each cycle or none of it, and has every position below `start`.

@@ -105,3 +105,19 @@ pub fn loaded_finds_item(pieces: [List<u8>], swaps: [(Size, Size)], item: Size) 
   if item >= order.size() or swaps.any(((a, b)) => max(a, b) >= order.size()) { return true }
   finds_item_after_swaps(edit order, swaps, item)
 }
+
+// The round trip, from the caller's side.
+pub fn loads_what_was_saved(order: Permutation, position: Size) -> Bool {
+  claim never panics
+  claim terminates
+  claim succeeds and result
+
+  loaded = Permutation.from_bytes(order.to_bytes())
+  proof permutation.copies_look_alike(loaded, order)
+  loaded == order
+    and loaded.spacing() == order.spacing()
+    and loaded.shortcut_count() == order.shortcut_count()
+    and (position >= order.size()
+      or loaded.backward_steps(position) == order.backward_steps(position))
+    and loaded.to_bytes() == order.to_bytes()
+}

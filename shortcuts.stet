@@ -55,6 +55,7 @@ pub fn Shortcuts.look_back(self, next: Packed, position: Size) -> Lookup {
   claim never panics
   claim result.item < next.size and next.at(result.item) == position
   claim 1 <= result.steps <= @spacing
+  claim result.steps == @gap_around(next, result.item)
 
   // `steps` is a true count: each read of a packed number is a step, or else the one shortcut.
   claim SparseMap.get.calls.size <= 1
@@ -81,6 +82,12 @@ pub fn Shortcuts.look_back(self, next: Packed, position: Size) -> Lookup {
     }
 
     following = next.get(at)
+    proof if has_jumped {
+      is_legal_at(self, next, owner)
+      reaches_stop(self, next, owner)
+      inside_gap(self, next, owner, steps - jump)
+    }
+
     if following == position { return Lookup { item: at, steps } }
     at = following
   }

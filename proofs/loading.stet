@@ -229,3 +229,44 @@ proof fn saved_row_is_padded(loaded: [u64], saved: [u64], bits: Size) {
 }
 
 proof fn masks_twice(word: u64, mask: u64) { claim ((word & mask) & mask) == (word & mask) }
+
+// The marks that are saved again are a new set, with the same members.
+pub proof fn saves_again_alike(
+  destinations: Packed,
+  marks: RankedSet,
+  rebuilt: RankedSet,
+  spacing: Spacing,
+) {
+  require rebuilt.is_same_as(marks), are_saveable(destinations, marks)
+  claim every bytes: List<u8> {
+    if starts_with_save(bytes, destinations, marks, spacing)
+        and bytes.size == byte_count(destinations.size) {
+      bytes == encoding(destinations, rebuilt, spacing)
+    }
+  } by {
+    prove starts_with_save(bytes, destinations, rebuilt, spacing)
+    save_is_the_encoding(bytes, destinations, rebuilt, spacing)
+  }
+
+  prove every index in 0..marks_end(destinations.size) {
+    saved_word(destinations, marks, spacing, index)
+      == saved_word(destinations, rebuilt, spacing, index)
+  } by {
+    if index >= destinations_end(destinations.size) {
+      same_members_are_same_words(marks, rebuilt, index - destinations_end(destinations.size))
+    }
+  }
+}
+
+proof fn same_members_are_same_words(a: RankedSet, b: RankedSet, index: Int) {
+  require a.is_same_as(b), 0 <= index < a.limit.ceil_div(64)
+  claim row_word(a.words, a.limit, index) == row_word(b.words, a.limit, index)
+
+  prove every k in 0..64 {
+    has_bit(row_word(a.words, a.limit, index), k) == has_bit(row_word(b.words, a.limit, index), k)
+  } by {
+    prove index * 64 + k >= a.limit or a.holds(index * 64 + k) == b.holds(index * 64 + k)
+    mask_keeps_bit(a.words[index], a.limit % 64, k)
+    mask_keeps_bit(b.words[index], a.limit % 64, k)
+  }
+}

@@ -1,4 +1,4 @@
-// Why one lap lists each position of a cycle once.
+// Why one lap lists each position of a cycle once, and why each save loads.
 
 part of permutation
 
@@ -35,4 +35,59 @@ proof fn counts_only_place(list: [Int], item: Int, place: Int) {
   claim list.count_of(item) == Int(0 <= place < list.size and list[place] == item)
 
   if list.size > 0 { counts_only_place(list[..list.size - 1], item, place) }
+}
+
+proof fn saves_are_intact() {
+  claim every saved: Permutation { format.is_intact(saved.saved_bytes()) } by {
+    format.encoding_is_intact(saved.destinations, saved.shortcuts.previous.keys, saved.spacing())
+  }
+}
+
+proof fn can_finish_each_save(loader: Loader) {
+  claim every saved: Permutation {
+    if loader.has_read(saved.saved_bytes()) {
+      loader.is_complete() == (loader.position() >= saved.saved_bytes().size)
+        and (not loader.is_complete() or loader.is_padded())
+    }
+  } by {
+    marks = saved.shortcuts.previous.keys
+    format.encoding_is_intact(saved.destinations, marks, saved.spacing())
+    format.ends_with_the_bytes(loader, saved.saved_bytes())
+    if loader.is_complete() {
+      format.save_is_padded(loader, saved.destinations, marks, saved.spacing())
+    }
+  }
+}
+
+proof fn contents_are_as_saved(loaded: Contents) {
+  claim every saved: Permutation {
+    if format.starts_with_save(
+      saved.saved_bytes(),
+      loaded.destinations,
+      loaded.marks,
+      loaded.spacing,
+    ) {
+      loaded.destinations.is_same_as(saved.destinations)
+        and is_one_to_one(loaded.destinations)
+        and saved.shortcuts.is_legal(loaded.destinations)
+        and saved.shortcuts.matches(loaded.spacing, loaded.marks)
+    }
+  } by {
+    format.save_has_one_meaning(
+      loaded,
+      saved.destinations,
+      saved.shortcuts.previous.keys,
+      saved.spacing(),
+    )
+    shortcuts.is_legal_for_a_copy(saved.shortcuts, saved.destinations, loaded.destinations)
+  }
+}
+
+proof fn copy_takes_the_same_steps(a: Permutation, b: Permutation, position: Int) {
+  require a.is_copy_of(b), 0 <= position < b.size()
+  claim a.backward_steps(position) == b.backward_steps(position)
+
+  item = a.shortcuts.look_back(a.destinations, position).item
+  prove item == b.shortcuts.look_back(b.destinations, position).item
+  shortcuts.copy_has_the_same_gaps(a.shortcuts, a.destinations, b.shortcuts, b.destinations, item)
 }

@@ -163,3 +163,26 @@ pub proof fn is_legal_for_a_copy(layout: Shortcuts, next: Packed, copied: Packed
     gap_is_alike(layout, copied, layout, next, position)
   }
 }
+
+pub proof fn copy_has_the_same_gaps(
+  a: Shortcuts,
+  a_next: Packed,
+  b: Shortcuts,
+  b_next: Packed,
+  position: Int,
+) {
+  require a.is_legal(a_next), b.is_legal(b_next), a.is_placed_like(b), a_next.is_same_as(b_next)
+  require 0 <= position < a_next.size
+  claim a.gap_around(a_next, position) == b.gap_around(b_next, position)
+
+  is_in_a_gap(a, a_next, position)
+  is_in_a_gap(b, b_next, position)
+  gap_is_alike(a, a_next, b, b_next, position)
+  if a.holds(a.stop(a_next, position)) {
+    owner = a.owner(a_next, position)
+    reaches_stop(a, a_next, owner)
+    inside_gap(a, a_next, owner, a.reach(a_next, owner) - a.reach(a_next, position))
+    gap_is_alike(a, a_next, b, b_next, owner)
+    is_legal_at(b, b_next, owner)
+  }
+}
