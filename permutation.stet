@@ -204,8 +204,43 @@ pub fn Permutation.from_bytes(bytes: [u8]) -> Permutation fails BadSave | NotAPe
 // `next_piece` returns none when there are no more.
 pub fn Permutation.load<E>(next_piece: fn() -> List<u8>? fails E) -> Permutation
     fails BadSave | NotAPermutation | E {
+  claim if succeeds { ask_for_piece returned none }
+  claim every bytes: List<u8> {
+    if succeeds and received() == bytes { result.saved_bytes() == bytes }
+  }
+
+  // However a save is cut into pieces, it loads, unless the pieces end too soon.
+  claim every saved: Permutation {
+    if ask_for_piece never failed and received().is_prefix_of(saved.to_bytes()) {
+      if received().size < saved.to_bytes().size {
+        fails BadSave.cut_short and ask_for_piece returned none
+      } else {
+        succeeds and result.is_copy_of(saved)
+      }
+    }
+  }
+
+  claim before ask_for_piece(_) {
+    ask_for_piece never failed and not ask_for_piece returned none
+  }
+
+  proof saves_are_intact()
   var loader = Loader.new()
-  while not loader.has_trailing_bytes and next_piece() is some(piece) { loader.add(piece) }
+  while not loader.has_trailing_bytes {
+    invariant if loader.has_trailing_bytes {
+      loader.is_complete() and loader.position() < received().size
+    } else {
+      loader.position() == received().size
+    }
+
+    invariant every bytes: List<u8> {
+      if received().is_prefix_of(bytes) { loader.has_read(bytes) }
+    }
+
+    piece = ask_for_piece(next_piece) else break
+    loader.add(piece)
+  }
+
   finish_loading(loader)
 }
 
@@ -588,6 +623,16 @@ pub fn Permutation.save<E>(self, add: fn([u8]) fails E) fails E {
 // each_cycle calls its closure through this, so that its claims can name those calls.
 inline fn report_cycle<E>(start: Size, length: Size, visit: fn(Size, Size) fails E) fails E {
   visit(start, length)
+}
+
+// `load` calls its closure through this, for the same reason.
+inline fn ask_for_piece<E>(next_piece: fn() -> List<u8>? fails E) -> List<u8>? fails E {
+  next_piece()
+}
+
+// The pieces that `load` has been given so far, joined together.
+spec fn received() -> [u8] {
+  ask_for_piece.calls.flat_map(call => if call.result is some(some(piece)) { piece } else { [] })
 }
 
 fn Permutation.check_size(self, size: Size) {
