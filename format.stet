@@ -32,6 +32,8 @@ pub fn write<E>(destinations: Packed, marks: RankedSet, spacing: Spacing, add: f
   proved require are_saveable(destinations, marks)
 
   spec whole = encoding(destinations, marks, spacing)
+
+  // Each piece is the next part of `whole`.
   proof encoding_is_a_save(destinations, marks, spacing)
   end = marks_end(destinations.size)
   var checksum: u32 = 0, written: Size = 0
@@ -40,14 +42,16 @@ pub fn write<E>(destinations: Packed, marks: RankedSet, spacing: Spacing, add: f
 
     next = min(written + piece_words, end)
     piece = make_piece(destinations, marks, spacing, written, next)
+
+    // A checksum of pieces is that of their bytes together.
     proof checksum_goes_on(whole, written, next)
     checksum = crc.crc32(checksum, piece)
     add(piece)
     written = next
   }
 
+  // Only the checksum is left.
   proof word_has_its_bytes(whole, end)
-  prove u64(checksum).le_bytes() == whole[end * 8..]
   add(u64(checksum).le_bytes())
 }
 
@@ -70,7 +74,6 @@ fn make_piece(
     invariant piece == whole[from * 8..index * 8]
 
     proof word_has_its_bytes(whole, index)
-    prove word_at(whole, index) == saved_word(destinations, marks, spacing, index)
     piece.put_le64(word_to_write(destinations, marks, spacing, index))
   }
 

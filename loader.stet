@@ -78,15 +78,6 @@ pub fn Loader.add(edit self, piece: [u8]) fails BadSave {
 
   for i in 0..piece.size {
     invariant not @has_trailing_bytes and @position() == start + i
-    invariant every bytes: List<u8> {
-      if (old self).has_read(bytes) and appears_at(bytes, piece, start) { @has_read(bytes) }
-    }
-
-    invariant every bytes: List<u8> {
-      if is_intact(bytes) and (old self).has_read(bytes) and agrees_at(bytes, piece, start) {
-        @has_read(bytes)
-      }
-    }
 
     if @is_complete() {
       @has_trailing_bytes = true

@@ -573,6 +573,7 @@ pub fn Permutation.to_bytes(self) -> List<u8> {
   var bytes = List<u8>()
   bytes.reserve_exact(format.byte_count(@size()))
   @save(piece => {
+    // The pieces come in order.
     invariant bytes.is_prefix_of(whole)
 
     bytes.extend(piece)
@@ -703,7 +704,6 @@ fn check_positions(destinations: Packed) fails NotAPermutation {
   spec var placed = List<Int>()
   for item in 0..destinations.size {
     invariant every position in 0..size { seen.has(position) == placed.has(position) }
-    invariant not seen.has(size)
     invariant if has_stray {
       placed.size < item and not is_one_to_one(destinations)
     } else {

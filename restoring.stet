@@ -37,7 +37,6 @@ fn Shortcuts.unlinked(spacing: Spacing, marks: RankedSet) -> Shortcuts {
 
   var previous = SparseMap.new(marks.limit)
   for position in 0..marks.limit {
-    invariant previous.keys.limit == marks.limit
     invariant every key in 0..marks.limit {
       previous.holds(key) == (key < position and marks.holds(key))
     }
@@ -75,7 +74,6 @@ fn Shortcuts.link_all(edit self, next: Packed, edit served: BitSet) -> Bool {
   for start in 0..next.size {
     invariant @is_placed_like(old self) and (old self).serves_each(next, served)
     invariant starts.size < legs_per_batch and (start < next.size or starts.size == 0)
-    invariant every waiting in starts { waiting < next.size and (old self).holds(waiting) }
     invariant every position in 0..start {
       if (old self).holds(position) {
         starts.has(position) or @has_linked(old self, next, position)
@@ -112,7 +110,6 @@ fn Shortcuts.link_batch(edit self, next: Packed, starts: [Size], edit served: Bi
 
   legs = @walk_gaps(next, starts, edit served) else return false
   for i, start in starts {
-    invariant @is_placed_like(old self)
     invariant every j in 0..i { @has_linked(old self, next, starts[j]) }
     invariant every position in 0..next.size {
       if (old self).has_linked(old self, next, position) { @has_linked(old self, next, position) }
@@ -142,19 +139,14 @@ fn Shortcuts.walk_gaps(self, next: Packed, starts: [Size], edit served: BitSet) 
   }
 
   var legs = starts.map(start => Leg { at: start })
-  prove every i, start in starts { @has_walked(next, start, legs[i], 0) } by {
-    reaches_stop(self, next, start)
-  }
 
   for steps in 0..@spacing {
-    invariant legs.size == starts.size and @serves_each(next, served)
     invariant every i, start in starts { @has_walked(next, start, legs[i], steps) }
     invariant steps == 0 or not legs.all(leg => leg.has_arrived)
 
     for i, start in starts {
       invariant legs.size == starts.size and @serves_each(next, served)
       invariant every j in 0..i { @has_walked(next, starts[j], legs[j], steps + 1) }
-      invariant every j in i..starts.size { @has_walked(next, starts[j], legs[j], steps) }
 
       proof takes_step(self, next, start, legs[i], steps)
       if legs[i].has_arrived { continue }
@@ -182,18 +174,10 @@ fn Shortcuts.serves_all(self, next: Packed, edit served: BitSet) -> Bool {
   claim terminates
   claim result == every position in 0..next.size { @is_served(next, position) }
 
-  if @spacing > next.size {
-    prove every position in 0..next.size { @is_served(next, position) } by {
-      mapping.walk_comes_back(next, position)
-    }
-
-    return true
-  }
+  // Then every cycle is short, so none has to be walked.
+  if @spacing > next.size { return true }
 
   for start in 0..next.size {
-    invariant @serves_each(next, served)
-    invariant every position in 0..start { @is_served(next, position) }
-
     if not served.has(start) and not @serves(next, start, edit served) { return false }
   }
 

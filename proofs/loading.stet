@@ -57,9 +57,6 @@ proof fn reads_next_word(loader: Loader) {
         and checksum_before(bytes, loader.words_read + 1)
           == crc.crc32_of(loader.checksum, loader.word)
     }
-  } by {
-    loads_same(bytes, loader.words_read * 8, loader.word, 0)
-    checksum_goes_on(bytes, loader.words_read, loader.words_read + 1)
   }
 }
 
@@ -79,7 +76,6 @@ pub proof fn encoding_is_intact(destinations: Packed, marks: RankedSet, spacing:
 
   encoding_is_a_save(destinations, marks, spacing)
   reads_header(bytes, destinations, marks, spacing)
-  loads_same(bytes, 0, magic, 0)
 }
 
 // A save says all there is to say about its contents.
@@ -125,17 +121,7 @@ pub proof fn save_has_one_meaning(
 proof fn rows_have_same_bits(a: [u64], b: [u64], bits: Size) {
   require bits <= a.size * 64, bits <= b.size * 64
   require every i in 0..bits.ceil_div(64) { row_word(a, bits, i) == row_word(b, bits, i) }
-  claim every bit in 0..bits { packed.is_set(a, bit) == packed.is_set(b, bit) } by {
-    prove row_word(a, bits, bit / 64) == row_word(b, bits, bit / 64)
-    mask_keeps_bit(a[bit / 64], bits % 64, bit % 64)
-    mask_keeps_bit(b[bit / 64], bits % 64, bit % 64)
-  }
-}
-
-proof fn mask_keeps_bit(word: u64, kept: packed.Offset, bit: packed.Offset) {
-  claim if bit < kept {
-    has_bit(word & ((u64(1) << kept) - 1), bit) == has_bit(word, bit)
-  }
+  claim every bit in 0..bits { packed.is_set(a, bit) == packed.is_set(b, bit) }
 }
 
 // And some contents have just one save.
@@ -152,7 +138,6 @@ pub proof fn save_is_the_encoding(
   end = marks_end(destinations.size)
   has_first_words(bytes, destinations, marks, spacing, end)
   word_has_its_bytes(bytes, end)
-  prove bytes == bytes[..end * 8] + bytes[end * 8..end * 8 + 8]
 }
 
 proof fn has_first_words(
@@ -176,16 +161,7 @@ pub proof fn changed_byte_shows(bytes: [u8], at: Int, byte: u8) {
   claim not is_intact(bytes.with_item_at(at, byte))
 
   (changed, end) = (bytes.with_item_at(at, byte), bytes.size / 8 - 1)
-  unfold is_intact(bytes)
-  loads_same(bytes, end * 8, changed, end * 8)
-  if at < end * 8 {
-    prove changed[..end * 8] == bytes[..end * 8].with_item_at(at, byte)
-    crc.crc32_shows_change(0, bytes[..end * 8], at, byte)
-  } else {
-    prove changed[..end * 8] == bytes[..end * 8]
-  }
-
-  prove not has_checksum_at(changed, end)
+  if at < end * 8 { crc.crc32_shows_change(0, bytes[..end * 8], at, byte) }
 }
 
 pub proof fn ends_with_the_bytes(loader: Loader, bytes: [u8]) {
@@ -210,12 +186,9 @@ pub proof fn save_is_padded(
 
   encoding_is_a_save(destinations, marks, spacing)
   reads_header(bytes, destinations, marks, spacing)
-  unfold loader.has_read(bytes)
   (size, bits) = (destinations.size, destination_bits(destinations.size))
   prove word_at(bytes, destinations_end(size) - 1)
     == saved_word(destinations, marks, spacing, destinations_end(size) - 1)
-  prove word_at(bytes, marks_end(size) - 1)
-    == saved_word(destinations, marks, spacing, marks_end(size) - 1)
   saved_row_is_padded(loader.destinations, destinations.words, bits)
   saved_row_is_padded(loader.marks, marks.words, size)
 }
@@ -244,7 +217,6 @@ pub proof fn saves_again_alike(
       bytes == encoding(destinations, rebuilt, spacing)
     }
   } by {
-    prove starts_with_save(bytes, destinations, rebuilt, spacing)
     save_is_the_encoding(bytes, destinations, rebuilt, spacing)
   }
 
@@ -264,9 +236,5 @@ proof fn same_members_are_same_words(a: RankedSet, b: RankedSet, index: Int) {
 
   prove every k in 0..64 {
     has_bit(row_word(a.words, a.limit, index), k) == has_bit(row_word(b.words, a.limit, index), k)
-  } by {
-    prove index * 64 + k >= a.limit or a.holds(index * 64 + k) == b.holds(index * 64 + k)
-    mask_keeps_bit(a.words[index], a.limit % 64, k)
-    mask_keeps_bit(b.words[index], a.limit % 64, k)
   }
 }

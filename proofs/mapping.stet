@@ -152,13 +152,6 @@ pub proof fn swap_keeps_one_to_one(next: Packed, was: Packed, a: Int, b: Int) {
   claim is_one_to_one(next)
 }
 
-pub proof fn equal_mappings_walk_alike(a: Packed, b: Packed, start: Int, steps: Int) {
-  require is_one_to_one(a), a.is_same_as(b), 0 <= start < a.size
-  claim walk(a, start, steps) == walk(b, start, steps)
-
-  if steps > 0 { equal_mappings_walk_alike(a, b, start, steps - 1) }
-}
-
 pub proof fn equal_mappings_count_alike(a: Packed, b: Packed, length: Int) {
   require is_one_to_one(a), is_one_to_one(b), a.size == b.size
   require every item in 0..a.size { a.at(item) == b.at(item) }

@@ -52,7 +52,6 @@ proof fn can_finish_each_save(loader: Loader) {
   } by {
     marks = saved.shortcuts.previous.keys
     format.encoding_is_intact(saved.destinations, marks, saved.spacing())
-    format.ends_with_the_bytes(loader, saved.saved_bytes())
     if loader.is_complete() {
       format.save_is_padded(loader, saved.destinations, marks, saved.spacing())
     }
@@ -88,6 +87,5 @@ proof fn copy_takes_the_same_steps(a: Permutation, b: Permutation, position: Int
   claim a.backward_steps(position) == b.backward_steps(position)
 
   item = a.shortcuts.look_back(a.destinations, position).item
-  prove item == b.shortcuts.look_back(b.destinations, position).item
   shortcuts.copy_has_the_same_gaps(a.shortcuts, a.destinations, b.shortcuts, b.destinations, item)
 }

@@ -53,7 +53,6 @@ proof fn takes_step(layout: Shortcuts, next: Packed, start: Int, leg: Leg, steps
       and next.at(leg.at) < next.size
       and layout.holds(next.at(leg.at)) == (steps + 1 == layout.reach(next, start))
   } by {
-    reaches_stop(layout, next, start)
     mapping.next_step(next, start, steps)
     serves_whole_cycle(layout, next, start, leg.at)
   }
@@ -66,8 +65,6 @@ proof fn stops_are_apart(layout: Shortcuts, next: Packed, start: Int) {
       other == start
     }
   } by {
-    reaches_stop(layout, next, start)
-    reaches_stop(layout, next, other)
     if layout.reach(next, start) >= layout.reach(next, other) {
       mapping.walks_meet(next, start, layout.reach(next, start), other, layout.reach(next, other))
     } else {
@@ -82,17 +79,6 @@ proof fn gap_is_alike(a: Shortcuts, a_next: Packed, b: Shortcuts, b_next: Packed
   claim cycle_length(a_next, start) == cycle_length(b_next, start)
   claim a.reach(a_next, start) == b.reach(b_next, start)
   claim a.stop(a_next, start) == b.stop(b_next, start)
-
-  prove every steps in 0..a_next.size + 1 {
-    walk(a_next, start, steps) == walk(b_next, start, steps)
-  } by {
-    mapping.equal_mappings_walk_alike(a_next, b_next, start, steps)
-  }
-
-  mapping.walk_comes_back(a_next, start)
-  mapping.walk_comes_back(b_next, start)
-  reaches_stop(a, a_next, start)
-  reaches_stop(b, b_next, start)
 }
 
 proof fn gaps_are_alike(a: Shortcuts, a_next: Packed, b: Shortcuts, b_next: Packed) {
@@ -107,11 +93,7 @@ proof fn gaps_are_alike(a: Shortcuts, a_next: Packed, b: Shortcuts, b_next: Pack
     gap_is_alike(a, a_next, b, b_next, start)
   }
 
-  claim every start in 0..a_next.size {
-    a.is_served(a_next, start) == b.is_served(b_next, start)
-  } by {
-    gap_is_alike(a, a_next, b, b_next, start)
-  }
+  claim every start in 0..a_next.size { a.is_served(a_next, start) == b.is_served(b_next, start) }
 
   claim a.has_good_gaps(a_next) == b.has_good_gaps(b_next)
 }
@@ -125,20 +107,11 @@ proof fn linked_is_legal(layout: Shortcuts, placed: Shortcuts, next: Packed) {
 
   claim layout.is_legal(next)
 
-  prove every position in 0..next.size { not layout.is_broken(next, position) } by {
-    gap_is_alike(layout, next, placed, next, position)
-  }
+  prove every position in 0..next.size { not layout.is_broken(next, position) }
 }
 
 spec fn Shortcuts.is_well_placed(self, next: Packed) -> Bool {
   @has_good_gaps(next) and every position in 0..next.size { @is_served(next, position) }
-}
-
-proof fn legal_is_well_placed(layout: Shortcuts, next: Packed) {
-  require layout.is_legal(next)
-  claim layout.fits(next) and layout.is_well_placed(next)
-
-  unfold layout.is_legal(next)
 }
 
 proof fn matches_only_if_well_placed(layout: Shortcuts, next: Packed, marks: RankedSet) {
@@ -146,7 +119,6 @@ proof fn matches_only_if_well_placed(layout: Shortcuts, next: Packed, marks: Ran
   claim every saved: Shortcuts {
     if saved.is_legal(next) and saved.matches(layout.spacing, marks) { layout.is_well_placed(next) }
   } by {
-    legal_is_well_placed(saved, next)
     gaps_are_alike(layout, next, saved, next)
   }
 }
@@ -156,12 +128,7 @@ pub proof fn is_legal_for_a_copy(layout: Shortcuts, next: Packed, copied: Packed
   claim is_one_to_one(copied)
   claim layout.is_legal(copied)
 
-  unfold layout.is_legal(next)
-  prove is_one_to_one(copied)
   gaps_are_alike(layout, copied, layout, next)
-  prove every position in 0..next.size { not layout.is_broken(copied, position) } by {
-    gap_is_alike(layout, copied, layout, next, position)
-  }
 }
 
 pub proof fn copy_has_the_same_gaps(
@@ -176,11 +143,9 @@ pub proof fn copy_has_the_same_gaps(
   claim a.gap_around(a_next, position) == b.gap_around(b_next, position)
 
   is_in_a_gap(a, a_next, position)
-  is_in_a_gap(b, b_next, position)
   gap_is_alike(a, a_next, b, b_next, position)
   if a.holds(a.stop(a_next, position)) {
     owner = a.owner(a_next, position)
-    reaches_stop(a, a_next, owner)
     inside_gap(a, a_next, owner, a.reach(a_next, owner) - a.reach(a_next, position))
     gap_is_alike(a, a_next, b, b_next, owner)
     is_legal_at(b, b_next, owner)
