@@ -20,6 +20,10 @@ pub fn Shortcuts.restore(next: Packed, spacing: Spacing, marks: RankedSet) -> Sh
     if saved.is_legal(next) and saved.matches(spacing, marks) { result is not none }
   }
 
+  // The walks would refuse these too, but only once they had taken up to a second table.
+  proof legal_marks_are_few(next, spacing, marks)
+  if marks.count_in(0, marks.limit) > 2 * next.size / spacing { return none }
+
   var shortcuts = Shortcuts.unlinked(spacing, marks), served = set_with_room(next.size)
   spec unlinked = shortcuts
   proof matches_only_if_well_placed(unlinked, next, marks)

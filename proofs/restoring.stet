@@ -123,6 +123,18 @@ proof fn matches_only_if_well_placed(layout: Shortcuts, next: Packed, marks: Ran
   }
 }
 
+proof fn legal_marks_are_few(next: Packed, spacing: Spacing, marks: RankedSet) {
+  require marks.limit == next.size
+  claim every saved: Shortcuts {
+    if saved.is_legal(next) and saved.matches(spacing, marks) {
+      marks.held_in(0, marks.limit) <= 2 * next.size / spacing
+    }
+  } by {
+    bounds_count(saved, next)
+    prove marks.held_in(0, marks.limit) == saved.total(next)
+  }
+}
+
 pub proof fn is_legal_for_a_copy(layout: Shortcuts, next: Packed, copied: Packed) {
   require layout.is_legal(next), copied.is_same_as(next)
   claim is_one_to_one(copied)

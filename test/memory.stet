@@ -1,6 +1,7 @@
 // Asks the runtime how much memory a permutation really holds, since memory_bytes can't see room
 // that a list keeps spare.
 
+import crc
 import random
 import runtime
 import streams
@@ -124,6 +125,19 @@ fn save_and_load_in_little_room() {
   })
 }
 
+// A shortcut at every position would be a second table.
+fn refuse_forged_marks_in_little_room() {
+  order = Permutation.identity(large_size)
+  var bytes = order.to_bytes()
+  (marks_at, checksum_at) = (bytes.size - 8 - large_size.ceil_div(64) * 8, bytes.size - 8)
+  bytes[marks_at..marks_at + large_size / 8].fill(0xff)
+  bytes.store_le64(checksum_at, crc.crc32(0, bytes[..checksum_at]))
+  in_little_room(order.memory_bytes(), () => {
+    _ = Permutation.from_bytes(bytes) catch BadSave.damaged { return }
+    panic("forged shortcuts loaded")
+  })
+}
+
 // A stated size gets room only as its bytes arrive.
 fn refuse_a_false_size(stated: u64, arrived: Int) {
   var bytes = Permutation.identity(0).to_bytes()
@@ -144,6 +158,7 @@ fn main() {
   tasks.isolated(limits, f: () => crowd_each_row_in_turn())
   borrow_only_a_few_bits()
   save_and_load_in_little_room()
+  refuse_forged_marks_in_little_room()
   for bits in 20..=48 {
     for arrived in [199, 1_000_000] { refuse_a_false_size(u64(1) << bits, arrived) }
   }
