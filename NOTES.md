@@ -1,17 +1,18 @@
 # Notes
 
 ## Open questions about the spec
-- **Which reason is given for a save that has several faults?** The first of these: it isn't a save,
-  its version is unknown, its size or spacing is impossible (damaged), it's cut short, its checksum or
-  padding is wrong (damaged), a position is repeated or missing, its shortcuts are illegal (damaged),
-  or bytes follow it. So "bytes follow" always means that the save before them is good.
+- **May a rare drop hold a copy of the table for a moment?** Stet can only give back a list's room by
+  copying it. Never giving it back would break rule 3 for good, and a table in pages made `forward`
+  about 30% slower. So I read rule 3 as being about what's held between calls, and the drop that gives
+  room back borrows one smaller table while it runs.
 
 ## Rules that must always hold
-1. Forward and backward lookups undo each other, whatever I've swapped or composed.
-2. A backward lookup never takes more steps than the spacing that I chose, even after swaps.
-3. At a spacing above 2, I never pay for a second table. However many swaps I make, I have at most
-   twice the shortcuts of a new, equal permutation, and I pay only for those that I have now. A cycle
-   that's shorter than the spacing has none.
+1. Forward and backward lookups undo each other, whatever I've swapped, composed, added or dropped.
+2. A backward lookup never takes more steps than the spacing that I chose, even after swaps, adds
+   and drops.
+3. At a spacing above 2, I never pay for a second table. However many swaps, adds and drops I make, I
+   have at most twice the shortcuts of a new, equal permutation, and I pay only for those that I have
+   now. A cycle that's shorter than the spacing has none.
 4. Input with a repeated or missing position is refused, and I'm told that position. Any other
    input is accepted as I gave it.
 5. A swap changes the two entries that I named, and no others.
@@ -21,6 +22,10 @@
    the bytes are cut into pieces. Later releases still load it.
 9. Whatever bytes I load, it never crashes or hangs. Either they're refused, or I get a permutation
    that keeps all of these rules, even after more swaps.
+10. Adding changes no earlier item's destination. Dropping changes only that of the item that went to
+    the last position.
+11. If I add an item and drop it straight away, I have a permutation equal to the one that I started
+    with.
 
 ## Other rules that a user would notice
 - A refusal names the first position that appears for a second time, or else the lowest that's missing.
@@ -30,8 +35,10 @@
 - Cycles are listed in order of their lowest positions, and each starts there. An item that stays
   where it is counts as a cycle of one.
 - The empty permutation is allowed, and swapping an item with itself does nothing.
-- Swaps can leave shortcuts in other places than a new permutation would have them, so two that are
-  equal may differ in `shortcut_count`, `backward_steps` and `memory_bytes`.
+- Swaps and drops can leave shortcuts in other places than a new permutation would have them, and drops
+  can leave spare room. So two that are equal may differ in `shortcut_count`, `backward_steps` and
+  `memory_bytes`.
+- A save has no spare room, so a loaded permutation may report less memory than the saved one did.
 - A save's shortcuts can be anywhere that FORMAT.md's rule allows, and loading never moves or adds
   one. Shortcuts that are too close together are damage, just as those that are too far apart are.
 - Input of under eight bytes is cut short if it starts as a save does, and otherwise isn't a save.
