@@ -13,6 +13,13 @@ pub spec fn is_one_to_one(next: Packed) -> Bool {
   }
 }
 
+// `longer` is `shorter` with one more item, which stays where it is.
+pub spec fn has_one_more(longer: Packed, shorter: Packed) -> Bool {
+  longer.size == shorter.size + 1
+    and longer.at(shorter.size) == shorter.size
+    and every item in 0..shorter.size { longer.at(item) == shorter.at(item) }
+}
+
 // Where a position leads after some steps.
 pub spec fn walk(next: Packed, start: Int, steps: Int) -> Int {
   if steps <= 0 { start } else { next.at(walk(next, start, steps - 1)) }

@@ -147,7 +147,44 @@ pub fn Packed.remove(edit self, index: Int) {
   }
 }
 
+// Unlike `insert`, it leaves a little spare room, so it suits a long list.
+pub fn Packed.push(edit self, value: Size) {
+  require @size < max_count, value < 1 << @width
+  claim never panics
+  claim @size == old @size + 1 and @width == old @width
+  claim @at(old @size) == value and every i in 0..old @size { @at(i) == (old self).at(i) }
+
+  grow_words(edit @words, words_for(@size + 1, @width))
+  @size += 1
+  @set(@size - 1, value)
+}
+
+// Gives each number more bits. It moves the last one first, so it needs no second list.
+pub fn Packed.widen(edit self, width: Width) {
+  require width >= @width
+  claim never panics
+  claim @width == width and @is_same_as(old self)
+
+  grow_words(edit @words, words_for(@size, width))
+  for index in reverse 0..@size {
+    number = read_bits(@words, index * @width, @width)
+    write_bits(edit @words, index * width, width, number)
+  }
+
+  @width = width
+}
+
 pub fn Packed.memory_bytes(self) -> Int { @words.size * 8 }
+
+// Adds zeros until there are `count` words. A full List would double its room, which would cost as
+// much as a second table, so this rounds the room up by at most a 32nd.
+pub fn grow_words(edit words: List<u64>, count: Count) {
+  require words.size <= count
+
+  step = 1 << max(width_below(count) - 6, 0)
+  words.reserve_exact(count.round_up(step) - words.size)
+  words.grow_to(count, 0)
+}
 
 fn words_for(size: Count, width: Width) -> Size { size * width / 64 + 2 }
 

@@ -58,3 +58,15 @@ test "inserts and removals agree with a plain list, at every width" (seed: u8) {
 
   expect numbers.memory_bytes() == 16
 }
+
+test "pushed numbers keep their values, from any width to any wider one" {
+  width = each(0..=48)
+  var rng = random.new(1), numbers = Packed.zeros(0, width)
+  model = List<Size>.filled_by(70, _ => rng.below(1 << width))
+  for number in model { numbers.push(number) }
+  for wider in width..=48 {
+    var widened = copy numbers
+    widened.widen(wider)
+    expect widened.width == wider and widened.list() == model
+  }
+}

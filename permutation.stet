@@ -297,6 +297,20 @@ pub fn Permutation.swap(edit self, a: Int, b: Int) {
   if a != b { @shortcuts.swap_entries(edit @destinations, a, b) }
 }
 
+// Adds a last item, which goes to the new last position, and returns its number. If that number
+// needs one more bit than the others have, it takes time in proportion to the size.
+pub fn Permutation.add(edit self) -> ignorable Size {
+  require @size() < packed.max_count
+  claim never panics
+  claim terminates
+  claim result == (old self).size() and @size() == result + 1 and @forward(result) == result
+  claim @spacing() == (old self).spacing()
+  claim every item in 0..result { @forward(item) == (old self).forward(item) }
+
+  @shortcuts.add_entry(edit @destinations)
+  @size() - 1
+}
+
 // Composes two reorderings: this one first, and then `second`. The result has this one's spacing.
 pub fn Permutation.then(self, second: Permutation) -> Permutation fails WrongSize {
   claim never panics

@@ -237,6 +237,34 @@ test "so does each kind of split and join, however much else there is" {
   swap_cheaply(edit order, each(items), each(items))
 }
 
+test "an added item goes to the new last position, and can be swapped from there" {
+  var order = Permutation.from_list([2, 0, 1, 4, 3])
+  expect order.add() == 5
+  expect order.to_list() == [2, 0, 1, 4, 3, 5] and order.cycles() == [[0, 2, 1], [3, 4], [5]]
+  order.swap(0, 5)
+  expect order.to_list() == [5, 0, 1, 4, 3, 2] and order.backward(5) == 0
+}
+
+test "adding keeps every lookup, where a word, a width or a block of shortcuts runs out" {
+  (size, spacing) = (each(0, 3, 63, 191, 2047, 6143), each(1, 2, 16))
+  var rng = random.new(6)
+  var list = shuffled(size, edit rng)
+  var order = Permutation.from_list(list, spacing)
+  for item in size..size + 3 {
+    expect order.add() == item
+    list.push(item)
+    expect_fresh(order, list, spacing)
+    expect order.to_bytes() == Permutation.from_list(list, spacing).to_bytes()
+  }
+
+  for item in size..size + 3 {
+    order.swap(0, item)
+    list.swap(0, item)
+  }
+
+  expect_sound(order, list, spacing)
+}
+
 test "composing applies the first reordering first" {
   (turn, flip) = (Permutation.from_list([1, 2, 0]), Permutation.from_list([1, 0, 2]))
   expect turn.then(flip).to_list() == [0, 2, 1]

@@ -61,6 +61,18 @@ pub inline fn RankedSet.toggle(edit self, position: Size) {
   @words[position / 64] ^= u64(1) << (position % 64)
 }
 
+// Raises the limit by one. The new position isn't a member.
+pub fn RankedSet.grow(edit self) {
+  require @limit < packed.max_count
+  claim never panics
+  claim @limit == old @limit + 1 and not @holds(old @limit)
+  claim every position in 0..old @limit { @holds(position) == (old self).holds(position) }
+
+  @words[@limit / 64] &= ~(u64(1) << (@limit % 64))
+  @limit += 1
+  packed.grow_words(edit @words, @limit / 64 + 1)
+}
+
 pub fn RankedSet.count_in(self, from: Size, to: Size) -> Size {
   require from % 64 == 0 and from <= to <= @limit
   claim never panics

@@ -117,6 +117,21 @@ pub fn Shortcuts.swap_entries(edit self, edit next: Packed, a: Size, b: Size) {
   if gap_starts is [none, none] { @lay(next, a, edit no_tour) }
 }
 
+// Ends the mapping with a new cycle of one, which needs a shortcut only at spacing 1.
+pub fn Shortcuts.add_entry(edit self, edit next: Packed) {
+  proved require @is_legal(next) and next.size < packed.max_count and next.size <= 1 << next.width
+  claim never panics
+  claim @spacing == old @spacing and mapping.has_one_more(next, old next)
+  claim next.width == max(old next.width, packed.width_below(next.size))
+  claim @is_legal(next)
+
+  item = next.size
+  if item == 1 << next.width { next.widen(next.width + 1) }
+  next.push(item)
+  @previous.grow()
+  if @spacing == 1 { @previous.put(item, item) }
+}
+
 pub fn Shortcuts.count(self) -> Size { @previous.count() }
 
 pub fn Shortcuts.memory_bytes(self) -> Int { @previous.memory_bytes() }

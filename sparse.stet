@@ -1,7 +1,7 @@
 // A map from a few positions to other positions. It takes one bit for each position, and a packed
 // number for each that has a value.
 
-import ./packed { Count, Packed }
+import ./packed { Count, Packed, Width }
 import ./ranked { RankedSet }
 
 part proofs/sparse
@@ -14,18 +14,19 @@ const block_size = 2048
 const block_header_bytes = 40
 
 // Each block has the values of its own keys, in order, so an edit only moves its neighbors.
-pub type SparseMap { pub readonly keys: RankedSet, blocks: List<Packed> }
+pub type SparseMap { pub readonly keys: RankedSet, blocks: List<Packed>, width: Width }
   claim has_a_slot_for_each_key(@keys, @blocks)
+  claim @keys.limit <= 1 << @width and every block in @blocks { block.width == @width }
 
 // Returns an empty map, for keys and values that are below `limit`.
 pub fn SparseMap.new(limit: Count) -> SparseMap {
   claim never panics
   claim result.keys.limit == limit and every key in 0..limit { not result.holds(key) }
 
-  keys = RankedSet.new(limit)
-  blocks = List.filled(limit.ceil_div(block_size), Packed.zeros(0, packed.width_below(limit)))
+  (keys, width) = (RankedSet.new(limit), packed.width_below(limit))
+  blocks = List.filled(limit.ceil_div(block_size), Packed.zeros(0, width))
 
-  SparseMap { keys, blocks }
+  SparseMap { keys, blocks, width }
 }
 
 // What claims say in place of `has`.
@@ -44,6 +45,11 @@ pub spec fn SparseMap.is_same_except(self, before: SparseMap, key: Int) -> Bool 
   @keys.limit == before.keys.limit
     and (every other in 0..@keys.limit { other == key or @holds(other) == before.holds(other) })
     and every other in 0..@keys.limit { other == key or @at(other) == before.at(other) }
+}
+
+pub spec fn SparseMap.is_same_below(self, other: SparseMap, limit: Int) -> Bool {
+  (every key in 0..limit { @holds(key) == other.holds(key) })
+    and every key in 0..limit { @at(key) == other.at(key) }
 }
 
 pub inline fn SparseMap.has(self, key: Size) -> Bool {
@@ -92,6 +98,22 @@ pub fn SparseMap.remove(edit self, key: Size) {
   @blocks[key / block_size].remove(index)
   @keys.toggle(key)
   proof slots_after_toggle(@keys, old @keys, key)
+}
+
+// Raises the limit by one. The new key has no value.
+pub fn SparseMap.grow(edit self) {
+  require @keys.limit < packed.max_count
+  claim never panics
+  claim @keys.limit == old @keys.limit + 1 and not @holds(old @keys.limit)
+  claim @is_same_below(old self, old @keys.limit)
+
+  if @keys.limit == 1 << @width {
+    @width += 1
+    for edit block in @blocks { block.widen(@width) }
+  }
+
+  if @keys.limit % block_size == 0 { @blocks.push(Packed.zeros(0, @width)) }
+  @keys.grow()
 }
 
 pub fn SparseMap.count(self) -> Size {

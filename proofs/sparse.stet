@@ -22,9 +22,8 @@ spec fn stored(keys: RankedSet, blocks: [Packed], key: Int) -> Int {
 }
 
 spec fn has_a_slot_for_each_key(keys: RankedSet, blocks: [Packed]) -> Bool {
-  blocks.size == keys.limit.ceil_div(block_size) and every i, block in blocks {
-    block.size == keys_in_block(keys, i) and keys.limit <= 1 << block.width
-  }
+  blocks.size == keys.limit.ceil_div(block_size)
+    and every i, block in blocks { block.size == keys_in_block(keys, i) }
 }
 
 proof fn slots_are_in_order(keys: RankedSet, key: Int) {
