@@ -89,9 +89,19 @@ fn word_to_write(destinations: Packed, marks: RankedSet, spacing: Spacing, index
   if index < header_end {
     [magic.load_le64(0), version, u64(size), u64(spacing)][index]
   } else if index < destinations_end(size) {
-    without_padding(destinations.words, destination_bits(size), index - header_end)
+    destinations_word(destinations, index - header_end)
   } else {
     without_padding(marks.words, size, index - destinations_end(size))
+  }
+}
+
+// A save always has the fewest bits for each destination, even if the table has more.
+fn destinations_word(destinations: Packed, index: Size) -> u64 {
+  width = packed.width_below(destinations.size)
+  if destinations.width == width {
+    without_padding(destinations.words, destination_bits(destinations.size), index)
+  } else {
+    destinations.word_at_width(width, index)
   }
 }
 

@@ -40,6 +40,17 @@ test "a save agrees with one that's written by hand, and is about the size of it
   expect order.to_bytes().size <= order.memory_bytes() + 100
 }
 
+test "a table that's wider than it needs to be saves as a narrow one does" {
+  size = each(0, 1, 2, 3, 16, 17, 63, 64, 65, 128, 256, 257, 2048)
+  var rng = random.new(1), wide = Packed.zeros(size, packed.width_below(size) + 1)
+  list = shuffled(size, edit rng)
+  for item, position in list { wide.set(item, position) }
+
+  var bytes = List<u8>()
+  write(wide, RankedSet.new(size), 5000, piece => bytes.extend(piece))
+  expect bytes == save_by_hand(list, 5000, [])
+}
+
 test "a large save comes in small pieces" {
   pieces = pieces_of(Permutation.identity(70_000))
   expect pieces.size > 2 and pieces.all(piece => 0 < piece.size <= 65_536)

@@ -54,6 +54,10 @@ pub spec fn Packed.is_same_as(self, other: Packed) -> Bool {
   @size == other.size and every index in 0..@size { @at(index) == other.at(index) }
 }
 
+pub spec fn Packed.fits_in(self, width: Width) -> Bool {
+  every index in 0..@size { @at(index) < 1 << width }
+}
+
 pub inline fn Packed.get(self, index: Int) -> Size {
   require 0 <= index < @size
   claim result == @at(index)
@@ -172,6 +176,22 @@ pub fn Packed.widen(edit self, width: Width) {
   }
 
   @width = width
+}
+
+// One of the words that it would have if it were packed at another width.
+pub fn Packed.word_at_width(self, width: Width, index: Size) -> u64 {
+  require index * 64 < @size * width
+  proved require @fits_in(width)
+  claim never panics
+
+  first = index * 64 / width
+  var word = u64(@get(first)) >> (index * 64 - first * width), next = first + 1
+  while next < @size and next * width < index * 64 + 64 {
+    word |= u64(@get(next)) <<% (next * width - index * 64)
+    next += 1
+  }
+
+  word
 }
 
 pub fn Packed.memory_bytes(self) -> Int { @words.size * 8 }
