@@ -42,6 +42,13 @@ pub fn cycles_of(list: [Int]) -> List<List<Int>> {
   cycles
 }
 
+// The last item and the last position go. Whatever went there takes the dropped item's position.
+pub fn drop_last(edit list: List<Int>) -> Int? {
+  freed = try list.pop()
+  if list.find(list.size) is some(item) { list[item] = freed }
+  freed
+}
+
 // A save that's written a bit at a time from FORMAT.md, whether or not it keeps the rules.
 pub fn save_by_hand(list: [Int], spacing: Int, marked: [Int]) -> List<u8> {
   var width = 0, marks = List.filled(list.size, 0)

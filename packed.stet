@@ -163,6 +163,17 @@ pub fn Packed.push(edit self, value: Size) {
   @set(@size - 1, value)
 }
 
+// Unlike `remove`, it keeps the room.
+pub fn Packed.drop_last(edit self) {
+  require @size > 0
+  claim never panics
+  claim @size == old @size - 1 and @width == old @width
+  claim every i in 0..@size { @at(i) == (old self).at(i) }
+
+  @size -= 1
+  @words.truncate(words_for(@size, @width))
+}
+
 // Gives each number more bits. It moves the last one first, so it needs no second list.
 pub fn Packed.widen(edit self, width: Width) {
   require width >= @width
@@ -176,6 +187,17 @@ pub fn Packed.widen(edit self, width: Width) {
   }
 
   @width = width
+}
+
+// A copy at another width, with no spare room.
+pub fn Packed.repacked(self, width: Width) -> Packed {
+  proved require @fits_in(width)
+  claim never panics
+  claim result.width == width and result.is_same_as(self)
+
+  var numbers = Packed.zeros(@size, width)
+  for index in 0..@size { numbers.set(index, @get(index)) }
+  numbers
 }
 
 // One of the words that it would have if it were packed at another width.

@@ -48,10 +48,15 @@ WrongSize is Shown {
 }
 
 // An item is known by the position that it starts at, and goes to its destination.
-pub type Permutation { destinations: Packed, shortcuts: Shortcuts }
+pub type Permutation {
+  destinations: Packed,
+  shortcuts: Shortcuts,
+  room: Count,  // The largest size that it has had since it was made, or last gave room back.
+}
   claim is_one_to_one(@destinations)
   claim @destinations.size <= 1 << @destinations.width
-  claim @destinations.width == packed.width_below(@destinations.size)
+  claim @destinations.width == packed.width_below(@room)
+  claim 0 <= @room - @destinations.size <= @room / 8
   claim @shortcuts.previous.keys.limit == @destinations.size
   claim @shortcuts.is_legal(@destinations)
 
@@ -308,7 +313,41 @@ pub fn Permutation.add(edit self) -> ignorable Size {
   claim every item in 0..result { @forward(item) == (old self).forward(item) }
 
   @shortcuts.add_entry(edit @destinations)
+  @room = max(@room, @destinations.size)
   @size() - 1
+}
+
+// Drops the last item and the last position, and returns the position that the item had, or none
+// if there are no items. Any other item that went to the last position now goes there. Once an
+// eighth of the items have gone, one call takes time in proportion to the size, and borrows a copy
+// of the table, to give their room back.
+pub fn Permutation.drop(edit self) -> ignorable Size? {
+  spec last = (old self).size() - 1
+
+  claim never panics
+  claim terminates
+  claim (result is none) == ((old self).size() == 0)
+  claim if result is none { identical(self, old self) }
+  claim @spacing() == (old self).spacing()
+  claim if result is some(freed) {
+    @size() == last and freed == (old self).forward(last) and every item in 0..last {
+      @forward(item)
+        == if (old self).forward(item) == last { freed } else { (old self).forward(item) }
+    }
+  }
+
+  size = try Count.of(@size() - 1)
+  position = @forward(size)
+  @swap(size, @backward(size))
+  @shortcuts.drop_entry(edit @destinations)
+
+  // If it didn't wait, a size that hovers around a power of two would repack on every call.
+  if @room - size > @room / 8 {
+    @shortcuts.trim(edit @destinations)
+    @room = size
+  }
+
+  position
 }
 
 // Composes two reorderings: this one first, and then `second`. The result has this one's spacing.
@@ -323,7 +362,7 @@ pub fn Permutation.then(self, second: Permutation) -> Permutation fails WrongSiz
   }
 
   @check_size(second.size())
-  var destinations = Packed.zeros(@size(), @destinations.width)
+  var destinations = Packed.zeros(@size(), packed.width_below(@size()))
   for item in 0..@size() {
     invariant every earlier in 0..item {
       destinations.at(earlier) == second.destinations.at(@destinations.at(earlier))
@@ -564,9 +603,11 @@ pub proof fn swaps_at_most_double_the_shortcuts(swapped: Permutation, fresh: Per
   mapping.equal_mappings_count_alike(swapped.destinations, fresh.destinations, fresh.spacing())
 }
 
-// About how much the mapping and its shortcuts take, leaving out the allocator's spare room.
+// About how much the mapping and its shortcuts take, with the room that dropped items have left. It
+// leaves out the allocator's spare room.
 pub fn Permutation.memory_bytes(self) -> Int {
-  @destinations.memory_bytes() + @shortcuts.memory_bytes()
+  dropped_bits = (@room - @size()) * (@destinations.width + 1)
+  @destinations.memory_bytes() + @shortcuts.memory_bytes() + dropped_bits / 8
 }
 
 // The list that from_list would take. It has 64 bits for each item.
@@ -660,7 +701,7 @@ fn with_shortcuts(take destinations: Packed, spacing: Spacing) -> Permutation {
   claim identical(result.destinations, old destinations) and result.spacing() == spacing
 
   laid = Shortcuts.new(destinations, spacing)
-  Permutation { destinations, shortcuts: laid }
+  Permutation { room: destinations.size, destinations, shortcuts: laid }
 }
 
 fn finish_loading(take loader: Loader) -> Permutation fails BadSave | NotAPermutation {
@@ -693,7 +734,7 @@ fn finish_loading(take loader: Loader) -> Permutation fails BadSave | NotAPermut
   restored = Shortcuts.restore(destinations, spacing, marks) else fail BadSave.damaged
   if has_trailing_bytes { fail BadSave.trailing_bytes }
   proof format.saves_again_alike(destinations, marks, restored.previous.keys, spacing)
-  Permutation { destinations, shortcuts: restored }
+  Permutation { room: destinations.size, destinations, shortcuts: restored }
 }
 
 // Refuses what from_fn would. Calling that would pack a second table.

@@ -1,5 +1,5 @@
 import random
-import ./model { all_orders, counting, cycles_of, rotation, shuffled }
+import ./model { all_orders, counting, cycles_of, drop_last, rotation, shuffled }
 
 test "a list is accepted as it was given" {
   list: List<Int> = each([], [0], [1, 0], [2, 0, 1, 4, 3])
@@ -263,6 +263,121 @@ test "adding keeps every lookup, where a word, a width or a block of shortcuts r
   }
 
   expect_sound(order, list, spacing)
+}
+
+test "the item that went to the last position takes the dropped item's" {
+  var order = Permutation.from_list([5, 0, 1, 4, 3, 2])
+  expect order.drop() == 2
+  expect order.to_list() == [2, 0, 1, 4, 3] and order.backward(2) == 0
+}
+
+test "dropping an item that went to the last position moves no other" {
+  var order = Permutation.from_list([1, 0, 3, 4, 2, 5])
+  expect order.drop() == 5
+  expect order.to_list() == [1, 0, 3, 4, 2]
+}
+
+test "after two drops it rearranges a shorter list, and an earlier copy is as it was" {
+  var order = Permutation.from_list([3, 6, 0, 5, 1, 2, 4])
+  earlier = order
+  expect order.drop() == 4
+  expect order.to_list() == [3, 4, 0, 5, 1, 2]
+  expect order.drop() == 2
+  expect order.to_list() == [3, 4, 0, 2, 1]
+
+  var letters: List<Text> = ["a", "b", "c", "d", "e"], seven = counting(7)
+  order.apply(edit letters)
+  expect letters == ["c", "e", "d", "a", "b"]
+  expect order.apply(edit seven) fails WrongSize { expected: 5, actual: 7 }
+  expect_fresh(earlier, [3, 6, 0, 5, 1, 2, 4], 16)
+}
+
+test "the empty permutation has nothing to drop, and keeps its spacing" {
+  var order = Permutation.from_list([0], 9)
+  expect order.drop() == 0
+  expect_fresh(order, [], 9)
+  expect order.drop() is none
+  expect_fresh(order, [], 9)
+  expect order.add() == 0
+  expect_fresh(order, [0], 9)
+}
+
+test "every small permutation can be dropped from until it's empty" {
+  spacing = each(1, 2, 3, 4, 16)
+  for start in all_orders(each(1..=6)) {
+    var order = Permutation.from_list(start, spacing), list = copy start
+    while drop_last(edit list) is some(freed) {
+      expect order.drop() == freed
+      expect_sound(order, list, spacing)
+    }
+  }
+}
+
+type Change = add | drop | swap_last(u8)
+type Changes = List<Change> where it.size <= 64
+
+test "adds, drops and swaps agree with a plain list" (changes: Changes, seed: u8) {
+  set_time_limit(120s)
+  (size, spacing) = (each(0, 16, 65), each(1, 3, 16))
+  var rng = random.new(seed)
+  var list = shuffled(size, edit rng)
+  var order = Permutation.from_list(list, spacing)
+  for change in changes {
+    match change {
+      :add => {
+        expect order.add() == list.size
+        list.push(list.size)
+      }
+      :drop => expect order.drop() == drop_last(edit list)
+      :swap_last(pick) => if list.size > 0 {
+        order.swap(list.size - 1, Int(pick) % list.size)
+        list.swap(list.size - 1, Int(pick) % list.size)
+      }
+    }
+
+    expect_sound(order, list, spacing)
+    expect Permutation.from_bytes(order.to_bytes()) == order
+  }
+}
+
+test "it grows through several blocks of shortcuts, shrinks to nothing and grows again" {
+  set_time_limit(120s)
+  spacing = each(1, 3, 16)
+  var rng = random.new(7), order = Permutation.identity(0, spacing), list = List<Int>()
+  for size in [4100, 4096, 4097, 3600, 4200, 2048, 1500, 2049, 0, 70] {
+    while list.size > size { expect order.drop() == drop_last(edit list) }
+    while list.size < size {
+      (item, other) = (order.add(), rng.below(list.size + 1))
+      order.swap(item, other)
+      list.push(list.size)
+      list.swap(list.size - 1, other)
+    }
+
+    expect_sound(order, list, spacing)
+    expect order.cycles() == cycles_of(list)
+    expect_fresh(order.then(order), list.map(middle => list[middle]), spacing)
+    loaded = Permutation.from_bytes(order.to_bytes())
+    expect loaded == order and loaded.to_bytes() == order.to_bytes()
+    expect order.to_bytes().size <= order.memory_bytes() + 100
+    expect order.memory_bytes() <= loaded.memory_bytes() * 13 / 10
+  }
+}
+
+fn drop_and_add_cheaply(edit order: Permutation) {
+  require order.size() == order.room == 2049
+  tested claim Packed.get.calls.size <= 9 * ((old order).spacing() + 1)
+  tested claim Packed.widen never called
+
+  order.drop()
+  order.add()
+}
+
+test "a size that hovers around a power of two reads a few gaps for each call" {
+  var rng = random.new(8), order = Permutation.from_list(rotation(2049), each(1, 5, 16))
+  for _ in 0..20 {
+    drop_and_add_cheaply(edit order)
+    order.swap(2048, rng.below(2048))
+  }
 }
 
 test "composing applies the first reordering first" {

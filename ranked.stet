@@ -73,6 +73,23 @@ pub fn RankedSet.grow(edit self) {
   packed.grow_words(edit @words, @limit / 64 + 1)
 }
 
+// Lowers the limit by one, and keeps the room.
+pub fn RankedSet.shrink(edit self) {
+  require @limit > 0
+  claim never panics
+  claim @limit == old @limit - 1
+  claim every position in 0..@limit { @holds(position) == (old self).holds(position) }
+
+  @limit -= 1
+  @words.truncate(@limit / 64 + 1)
+}
+
+pub fn RankedSet.trim(edit self) {
+  claim identical(self, old self)
+
+  @words.shrink_to_fit()
+}
+
 pub fn RankedSet.count_in(self, from: Size, to: Size) -> Size {
   require from % 64 == 0 and from <= to <= @limit
   claim never panics

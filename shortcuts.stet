@@ -132,6 +132,30 @@ pub fn Shortcuts.add_entry(edit self, edit next: Packed) {
   if @spacing == 1 { @previous.put(item, item) }
 }
 
+// The opposite: the mapping's last entry has to be a cycle of one.
+pub fn Shortcuts.drop_entry(edit self, edit next: Packed) {
+  proved require @is_legal(next) and next.size > 0 and next.at(next.size - 1) == next.size - 1
+  claim never panics
+  claim @spacing == old @spacing and mapping.has_one_more(old next, next)
+  claim next.width == old next.width
+  claim @is_legal(next)
+
+  next.drop_last()
+  @previous.shrink()
+}
+
+// Gives back the room that dropped entries have left, here and in the mapping.
+pub fn Shortcuts.trim(edit self, edit next: Packed) {
+  proved require @is_legal(next)
+  claim never panics
+  claim @spacing == old @spacing and next.is_same_as(old next)
+  claim next.width == packed.width_below(next.size)
+  claim @is_legal(next)
+
+  @previous.trim()
+  next = next.repacked(packed.width_below(next.size))
+}
+
 pub fn Shortcuts.count(self) -> Size { @previous.count() }
 
 pub fn Shortcuts.memory_bytes(self) -> Int { @previous.memory_bytes() }

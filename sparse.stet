@@ -116,6 +116,30 @@ pub fn SparseMap.grow(edit self) {
   @keys.grow()
 }
 
+// Removes the highest key and lowers the limit by one. It keeps the room and the width.
+pub fn SparseMap.shrink(edit self) {
+  require @keys.limit > 0
+  claim never panics
+  claim @keys.limit == old @keys.limit - 1 and @is_same_below(old self, @keys.limit)
+
+  @remove(@keys.limit - 1)
+  @keys.shrink()
+  @blocks.truncate(@keys.limit.ceil_div(block_size))
+}
+
+// Gives back what `shrink` has kept.
+pub fn SparseMap.trim(edit self) {
+  proved require every key in 0..@keys.limit { @at(key) < @keys.limit }
+  claim never panics
+  claim @keys.limit == old @keys.limit and @is_same_below(old self, @keys.limit)
+
+  width = packed.width_below(@keys.limit)
+  for edit block in @blocks { block = block.repacked(width) }
+  @width = width
+  @blocks.shrink_to_fit()
+  @keys.trim()
+}
+
 pub fn SparseMap.count(self) -> Size {
   claim result == range_list(0, @keys.limit).count(key => @holds(key))
 
