@@ -49,6 +49,34 @@ fn time_saving_and_loading(order: Permutation) {
   )
 }
 
+// The size goes up by a quarter, and comes down again, which gives room back. Then shuffled items
+// go.
+fn time_adding_and_dropping(edit order: Permutation) {
+  count = order.size().ceil_div(4)
+  time_each("add", count, () => { order.add() })
+  time_each("drop added", count, () => { order.drop() })
+  _ = timed("to_bytes", order.size(), "item", () => order.to_bytes())
+  time_each("drop", min(count, lookups), () => { order.drop() })
+  print_memory(order)
+}
+
+// It reads the clock once in a hundred calls, which is enough to see the slow ones.
+fn time_each(name: Str, count: Int, call: fn()) {
+  var slowest = 0s
+  timed(
+    name,
+    count,
+    "call",
+    () => for done in 0..count by 100 {
+      start = Clock.monotonic()
+      for _ in done..min(done + 100, count) { call() }
+      slowest = max(slowest, Clock.monotonic() - start)
+    },
+  )
+
+  Console.print("  the slowest hundred took {slowest}")
+}
+
 fn run(size: Count, spacing: Spacing) {
   var rng = random.new(1), checksum = 0
   var order = timed(
@@ -84,6 +112,7 @@ fn run(size: Count, spacing: Spacing) {
   var items = List.filled_by(size, item => u32.wrap(item))
   timed("apply", size, "item", () => order.apply(edit items))
   timed("undo", size, "item", () => order.undo(edit items))
+  time_adding_and_dropping(edit order)
   Console.print("checksum {checksum ^ Int(items[size - 1])}")
 }
 

@@ -61,10 +61,69 @@ fn swap_and_compare(edit order: Permutation, edit list: [Int], edit rng: random.
   verify(items == list, "undo")
 }
 
+fn shuffled(count: Size, edit rng: random.Rng) -> List<Int> {
+  var list = List.filled_by(count, i => i)
+  rng.shuffle(edit list)
+  list
+}
+
+// These take well under a second, and would take many minutes if each call copied the table.
+fn verify_is_quick(what: Str, work: fn()) {
+  start = Clock.monotonic()
+  work()
+  verify(Clock.monotonic() - start < 5s, "the time for {what}")
+}
+
+fn add_many_and_drop_them(edit rng: random.Rng) {
+  original = Permutation.from_list(shuffled(600_000, edit rng))
+  var order = copy original
+  verify_is_quick("400,000 adds and drops", () => {
+    for item in 600_000..1_000_000 { verify(order.add() == item, "an added item") }
+    for item in reverse 600_000..1_000_000 { verify(order.drop() == item, "a dropped item") }
+  })
+
+  verify(order == original and order.to_bytes() == original.to_bytes(), "what's left")
+}
+
+fn hover_around_a_power_of_two(edit rng: random.Rng) {
+  original = Permutation.from_list(shuffled(1 << 20, edit rng))
+  var order = copy original
+  verify_is_quick(
+    "hovering",
+    () => for _ in 0..100_000 {
+      order.add()
+      order.drop()
+    },
+  )
+
+  verify(order == original and order.to_bytes() == original.to_bytes(), "what's left")
+}
+
+// `arranged` is a user's rearranged list, which follows each drop by its answer alone.
+fn drop_every_item(edit rng: random.Rng) {
+  var order = Permutation.from_list(shuffled(size, edit rng))
+  var arranged = List.filled_by(size, i => i)
+  order.apply(edit arranged)
+  while order.drop() is some(freed) {
+    verify(arranged.swap_remove(freed) == order.size(), "the dropped item's position")
+    if order.size() % 250_000 != 0 { continue }
+    for position, item in arranged {
+      verify(order.forward(item) == position and order.backward(position) == item, "a lookup")
+    }
+
+    verify(Permutation.from_bytes(order.to_bytes()) == order, "a save after drops")
+  }
+
+  verify(arranged.is_empty(), "the number of drops")
+}
+
 fn main() {
-  var rng = random.new(1), shuffled = List.filled_by(size, i => i)
-  rng.shuffle(edit shuffled)
-  exercise(shuffled, edit rng)
+  var rng = random.new(1)
+  list = shuffled(size, edit rng)
+  exercise(list, edit rng)
   exercise(List.filled_by(size, i => (i + 1) % size), edit rng)
   exercise(List.filled_by(size, i => size - 1 - i), edit rng)
+  add_many_and_drop_them(edit rng)
+  hover_around_a_power_of_two(edit rng)
+  drop_every_item(edit rng)
 }

@@ -86,6 +86,30 @@ fn follow_a_drawn_history(spacing: Spacing) {
   }
 }
 
+// Spare room stays small on the way up, and is given back on the way down.
+fn grow_and_shrink(spacing: Spacing) {
+  before = memory_left()
+  var order = Permutation.identity(0, spacing), rng = random.new(u64(spacing))
+  for step in 0..4 * size {
+    if step < 2 * size {
+      item = order.add()
+      order.swap(item, rng.below(item + 1))
+    } else {
+      order.drop()
+    }
+
+    if order.size() % 4096 != 1 { continue }
+    bits = u64(order.size() - 1).bit_width()
+    needed = (order.size() + order.shortcut_count()) * bits / 8 + order.size() * 12 / 80
+    spare = if step < 2 * size { needed / 25 } else { needed / 4 }
+    (held, reported) = (before - memory_left(), order.memory_bytes())
+    if held > needed + spare + allocator_bytes
+        or (held - reported).abs() > reported / 25 + allocator_bytes {
+      panic("at step {step}, spacing {spacing}: needs {needed}, holds {held}, reports {reported}")
+    }
+  }
+}
+
 // This is large enough to be scouted, and just past a size where a set of bits doubles its room.
 const large_size = (1 << 21) + 100
 
@@ -109,6 +133,14 @@ fn borrow_only_a_few_bits() {
     order.apply(edit items)
     order.undo(edit items)
     if items[1] != 1 { panic("undo didn't bring an item back") }
+  })
+}
+
+// The table takes one of those bits for good, and isn't copied.
+fn widen_in_little_room() {
+  in_little_room(Permutation.identity(1 << 21).memory_bytes(), () => {
+    var order = Permutation.identity(1 << 21)
+    while order.size() < large_size { order.add() }
   })
 }
 
@@ -153,10 +185,12 @@ fn main() {
   limits = tasks.Limits { memory: 1 << 26 }
   for spacing in spacings {
     tasks.isolated(limits, f: () => follow_a_drawn_history(spacing))
+    tasks.isolated(limits, f: () => grow_and_shrink(spacing))
   }
 
   tasks.isolated(limits, f: () => crowd_each_row_in_turn())
   borrow_only_a_few_bits()
+  widen_in_little_room()
   save_and_load_in_little_room()
   refuse_forged_marks_in_little_room()
   for bits in 20..=48 {
