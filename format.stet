@@ -2,7 +2,7 @@
 // needs a new version, and the old one still has to load.
 
 import crc
-import ./packed { Count, Packed }
+import ./packed { Count, Offset, Packed, Width }
 import ./ranked { RankedSet }
 import ./shortcuts { Spacing }
 
@@ -97,8 +97,14 @@ fn word_to_write(destinations: Packed, marks: RankedSet, spacing: Spacing, index
 
 // A save always has the fewest bits for each destination, even if the table has more.
 fn destinations_word(destinations: Packed, index: Size) -> u64 {
+  proved require destinations.fits_in(packed.width_below(destinations.size))
+  proved require index * 64 < destination_bits(destinations.size)
+  claim never panics
+  claim result == destinations.row_word(packed.width_below(destinations.size), index)
+
   width = packed.width_below(destinations.size)
   if destinations.width == width {
+    proof words_are_the_row(destinations)
     without_padding(destinations.words, destination_bits(destinations.size), index)
   } else {
     destinations.word_at_width(width, index)

@@ -3,7 +3,7 @@
 part of format
 
 pub spec fn are_saveable(destinations: Packed, marks: RankedSet) -> Bool {
-  destinations.width == packed.width_below(destinations.size) and marks.limit == destinations.size
+  destinations.fits_in(packed.width_below(destinations.size)) and marks.limit == destinations.size
 }
 
 // The bytes begin with the save of these.
@@ -43,7 +43,7 @@ spec fn saved_word(destinations: Packed, marks: RankedSet, spacing: Spacing, ind
     2 => u64(size)
     3 => u64(spacing)
     _ if index < destinations_end(size) =>
-      row_word(destinations.words, destination_bits(size), index - header_end)
+      destinations.row_word(packed.width_below(size), index - header_end)
     else => row_word(marks.words, size, index - destinations_end(size))
   }
 }

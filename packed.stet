@@ -1,6 +1,8 @@
 // A list of numbers that all take the same number of bits, with no padding between them.
 
-part proofs/packed
+import lemmas
+
+part proofs/packed, proofs/rows
 
 // No list in memory has more items than this.
 pub const max_count = 1 << 48
@@ -45,7 +47,7 @@ pub fn Packed.from_words(take words: List<u64>, size: Count, width: Width) -> Pa
 pub spec fn Packed.at(self, index: Int) -> Int {
   opaque
 
-  claim result >= 0
+  claim 0 <= result < max_count
 
   if 0 <= index < @size { Int(bits_at(@words, index * @width, @width)) } else { 0 }
 }
@@ -56,6 +58,22 @@ pub spec fn Packed.is_same_as(self, other: Packed) -> Bool {
 
 pub spec fn Packed.fits_in(self, width: Width) -> Bool {
   every index in 0..@size { @at(index) < 1 << width }
+}
+
+// One bit of the row that has each number in turn, in `width` bits. It's 0 past the row's end.
+spec fn Packed.row_bit(self, width: Width, bit: Int) -> Bool {
+  opaque
+
+  width > 0 and 0 <= bit < @size * width and has_bit(u64(@at(bit / width)), bit % width)
+}
+
+// One word of that row.
+pub spec fn Packed.row_word(self, width: Width, index: Int) -> u64 {
+  opaque
+
+  claim every k in 0..64 { has_bit(result, k) == @row_bit(width, index * 64 + k) }
+
+  @row_bits(width, index * 64, 64)
 }
 
 pub inline fn Packed.get(self, index: Int) -> Size {
@@ -160,6 +178,7 @@ pub fn Packed.push(edit self, value: Size) {
 
   grow_words(edit @words, words_for(@size + 1, @width))
   @size += 1
+  proof same_words_are_same_numbers(self, old self)
   @set(@size - 1, value)
 }
 
@@ -172,6 +191,7 @@ pub fn Packed.drop_last(edit self) {
 
   @size -= 1
   @words.truncate(words_for(@size, @width))
+  proof same_words_are_same_numbers(old self, self)
 }
 
 // Gives each number more bits. It moves the last one first, so it needs no second list.
@@ -182,8 +202,14 @@ pub fn Packed.widen(edit self, width: Width) {
 
   grow_words(edit @words, words_for(@size, width))
   for index in reverse 0..@size {
+    invariant @words.size == words_for(@size, width)
+    invariant every i in 0..index { bits_at(@words, i * @width, @width) == (old self).at(i) }
+    invariant every i in index..@size { bits_at(@words, i * width, width) == (old self).at(i) }
+
+    spec before = @words
     number = read_bits(@words, index * @width, @width)
     write_bits(edit @words, index * width, width, number)
+    proof widening_spares_others(@words, before, @size, index, @width, width)
   }
 
   @width = width
@@ -205,14 +231,24 @@ pub fn Packed.word_at_width(self, width: Width, index: Size) -> u64 {
   require index * 64 < @size * width
   proved require @fits_in(width)
   claim never panics
+  claim terminates
+  claim result == @row_word(width, index)
 
-  first = index * 64 / width
-  var word = u64(@get(first)) >> (index * 64 - first * width), next = first + 1
-  while next < @size and next * width < index * 64 + 64 {
-    word |= u64(@get(next)) <<% (next * width - index * 64)
+  start = index * 64
+  first = start / width
+  var word = u64(@get(first)) >> (start - first * width), next = first + 1
+  proof starts_word(self, width, start, first)
+  while next < @size and next * width < start + 64 {
+    invariant next <= @size and start < next * width
+    invariant @has_row_bits(word, width, start, next * width)
+    decreases @size - next
+
+    proof extends_word(self, word, width, start, next)
+    word |= u64(@get(next)) <<% (next * width - start)
     next += 1
   }
 
+  proof ends_word(self, word, width, index, next)
   word
 }
 
@@ -222,6 +258,8 @@ pub fn Packed.memory_bytes(self) -> Int { @words.size * 8 }
 // much as a second table, so this rounds the room up by at most a 32nd.
 pub fn grow_words(edit words: List<u64>, count: Count) {
   require words.size <= count
+  claim never panics
+  claim words.size == count and every i, word in old words { words[i] == word }
 
   step = 1 << max(width_below(count) - 6, 0)
   words.reserve_exact(count.round_up(step) - words.size)

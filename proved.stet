@@ -38,6 +38,30 @@ pub fn finds_item_after_swaps(edit order: Permutation, swaps: [(Size, Size)], it
   order.backward(position) == item and order.backward_steps(position) <= spacing
 }
 
+// Adding an item and dropping it straight away leaves an equal permutation.
+pub fn add_then_drop(edit order: Permutation) -> Bool {
+  require order.size() < 1 << 48
+  claim never panics
+  claim terminates
+  claim result and order.spacing() == (old order).spacing()
+
+  before = copy order
+  item = order.add()
+  order.drop() == item and order == before
+}
+
+// A user who has rearranged a list can follow a drop by its answer alone. Just the dropped item
+// leaves their list, and each of the others is still where `forward` says.
+pub fn follows_a_drop(edit order: Permutation, items: [Int], edit arranged: List<Int>) {
+  require items.size == arranged.size == order.size()
+  require every item in 0..order.size() { arranged[order.forward(item)] == items[item] }
+  claim never panics
+  claim arranged.size == order.size() == max(items.size - 1, 0)
+  claim every item in 0..order.size() { arranged[order.forward(item)] == items[item] }
+
+  if order.drop() is some(freed) { arranged.swap_remove(freed) }
+}
+
 pub fn apply_then_undo(order: Permutation, edit names: [Text]) {
   claim fails == (names.size != order.size())
   claim names == old names

@@ -16,6 +16,7 @@ part restoring
 part proofs/counting
 part proofs/gaps
 part proofs/laying
+part proofs/resizing
 part proofs/restoring
 part proofs/swapping
 
@@ -130,6 +131,7 @@ pub fn Shortcuts.add_entry(edit self, edit next: Packed) {
   next.push(item)
   @previous.grow()
   if @spacing == 1 { @previous.put(item, item) }
+  proof adding_keeps_the_rule(self, next, old self, old next)
 }
 
 // The opposite: the mapping's last entry has to be a cycle of one.
@@ -142,6 +144,7 @@ pub fn Shortcuts.drop_entry(edit self, edit next: Packed) {
 
   next.drop_last()
   @previous.shrink()
+  proof dropping_keeps_the_rule(old self, old next, self, next)
 }
 
 // Gives back the room that dropped entries have left, here and in the mapping.
@@ -152,8 +155,10 @@ pub fn Shortcuts.trim(edit self, edit next: Packed) {
   claim next.width == packed.width_below(next.size)
   claim @is_legal(next)
 
+  proof shortcuts_lead_inside(self, next)
   @previous.trim()
   next = next.repacked(packed.width_below(next.size))
+  proof keeps_each_cycle(old self, old next, self, next)
 }
 
 pub fn Shortcuts.count(self) -> Size { @previous.count() }

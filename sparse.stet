@@ -114,6 +114,7 @@ pub fn SparseMap.grow(edit self) {
 
   if @keys.limit % block_size == 0 { @blocks.push(Packed.zeros(0, @width)) }
   @keys.grow()
+  proof slots_ignore_an_absent_last_key(@keys, old @keys)
 }
 
 // Removes the highest key and lowers the limit by one. It keeps the room and the width.
@@ -123,7 +124,9 @@ pub fn SparseMap.shrink(edit self) {
   claim @keys.limit == old @keys.limit - 1 and @is_same_below(old self, @keys.limit)
 
   @remove(@keys.limit - 1)
+  spec longer = @keys
   @keys.shrink()
+  proof slots_ignore_an_absent_last_key(longer, @keys)
   @blocks.truncate(@keys.limit.ceil_div(block_size))
 }
 
@@ -134,10 +137,15 @@ pub fn SparseMap.trim(edit self) {
   claim @keys.limit == old @keys.limit and @is_same_below(old self, @keys.limit)
 
   width = packed.width_below(@keys.limit)
+  proof blocks_fit_their_values(self, width)
   for edit block in @blocks { block = block.repacked(width) }
   @width = width
   @blocks.shrink_to_fit()
   @keys.trim()
+  prove every i, block in @blocks { block.is_same_as((old @blocks)[i]) }
+  prove every key in 0..@keys.limit { @at(key) == (old self).at(key) } by {
+    slots_are_in_order(@keys, key)
+  }
 }
 
 pub fn SparseMap.count(self) -> Size {

@@ -97,8 +97,9 @@ pub proof fn save_has_one_meaning(
   reads_header(bytes, destinations, marks, spacing)
   reads_header(bytes, loaded.destinations, loaded.marks, loaded.spacing)
   (size, bits) = (destinations.size, destination_bits(destinations.size))
+  width = packed.width_below(size)
   prove every i in 0..bits.ceil_div(64) {
-    row_word(loaded.destinations.words, bits, i) == row_word(destinations.words, bits, i)
+    loaded.destinations.row_word(width, i) == destinations.row_word(width, i)
   } by {
     prove word_at(bytes, header_end + i) == saved_word(destinations, marks, spacing, header_end + i)
     prove word_at(bytes, header_end + i)
@@ -113,9 +114,8 @@ pub proof fn save_has_one_meaning(
     prove word_at(bytes, index) == saved_word(loaded.destinations, loaded.marks, spacing, index)
   }
 
-  rows_have_same_bits(loaded.destinations.words, destinations.words, bits)
   rows_have_same_bits(loaded.marks.words, marks.words, size)
-  packed.same_bits_are_same_numbers(loaded.destinations, destinations)
+  packed.same_rows_are_same_numbers(loaded.destinations, destinations, width)
 }
 
 proof fn rows_have_same_bits(a: [u64], b: [u64], bits: Size) {
@@ -186,10 +186,10 @@ pub proof fn save_is_padded(
 
   encoding_is_a_save(destinations, marks, spacing)
   reads_header(bytes, destinations, marks, spacing)
-  (size, bits) = (destinations.size, destination_bits(destinations.size))
+  size = destinations.size
   prove word_at(bytes, destinations_end(size) - 1)
     == saved_word(destinations, marks, spacing, destinations_end(size) - 1)
-  saved_row_is_padded(loader.destinations, destinations.words, bits)
+  saved_table_is_padded(loader.destinations, destinations, packed.width_below(size))
   saved_row_is_padded(loader.marks, marks.words, size)
 }
 
@@ -199,6 +199,25 @@ proof fn saved_row_is_padded(loaded: [u64], saved: [u64], bits: Size) {
   claim ends_in_zeros(loaded, bits)
 
   masks_twice(saved.get(loaded.size - 1) else 0, (u64(1) << (bits % 64)) - 1)
+}
+
+proof fn saved_table_is_padded(loaded: [u64], saved: Packed, width: Width) {
+  spec bits = saved.size * width
+
+  require loaded.size == bits.ceil_div(64)
+  require loaded.size == 0 or loaded[loaded.size - 1] == saved.row_word(width, loaded.size - 1)
+
+  claim ends_in_zeros(loaded, bits)
+
+  if bits % 64 > 0 {
+    packed.row_ends_in_zeros(saved, width, bits / 64)
+    needs_no_mask(loaded[bits / 64], bits % 64)
+  }
+}
+
+proof fn needs_no_mask(word: u64, bits: Offset) {
+  require every k in 0..64 { k < bits or not has_bit(word, k) }
+  claim (word & ((u64(1) << bits) - 1)) == word
 }
 
 proof fn masks_twice(word: u64, mask: u64) { claim ((word & mask) & mask) == (word & mask) }

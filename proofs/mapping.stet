@@ -152,6 +152,24 @@ pub proof fn swap_keeps_one_to_one(next: Packed, was: Packed, a: Int, b: Int) {
   claim is_one_to_one(next)
 }
 
+pub proof fn one_more_keeps_one_to_one(longer: Packed, shorter: Packed) {
+  require has_one_more(longer, shorter)
+  claim is_one_to_one(longer) == is_one_to_one(shorter)
+}
+
+pub proof fn keeps_walks(longer: Packed, shorter: Packed, start: Int) {
+  require is_one_to_one(longer), is_one_to_one(shorter), 0 <= start < shorter.size <= longer.size
+  require every item in 0..shorter.size { longer.at(item) == shorter.at(item) }
+  claim every steps in 0..longer.size + 1 {
+    walk(longer, start, steps) == walk(shorter, start, steps)
+  }
+
+  claim cycle_length(longer, start) == cycle_length(shorter, start)
+
+  walk_comes_back(longer, start)
+  walk_comes_back(shorter, start)
+}
+
 pub proof fn equal_mappings_count_alike(a: Packed, b: Packed, length: Int) {
   require is_one_to_one(a), is_one_to_one(b), a.size == b.size
   require every item in 0..a.size { a.at(item) == b.at(item) }

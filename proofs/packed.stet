@@ -42,12 +42,41 @@ proof fn same_bits_read_alike(a: [u64], a_start: Int, b: [u64], b_start: Int, wi
   }
 }
 
-pub proof fn same_bits_are_same_numbers(a: Packed, b: Packed) {
-  require a.size == b.size, a.width == b.width
-  require every bit in 0..a.size * a.width { is_set(a.words, bit) == is_set(b.words, bit) }
-  claim every index in 0..a.size { a.at(index) == b.at(index) } by {
-    prove index * a.width + a.width <= a.size * a.width
-    same_bits_read_alike(a.words, index * a.width, b.words, index * a.width, a.width)
+proof fn same_words_are_same_numbers(longer: Packed, shorter: Packed) {
+  require longer.size >= shorter.size, longer.width == shorter.width
+  require longer.words.size >= shorter.words.size
+  require every i, word in shorter.words { longer.words[i] == word }
+  claim every index in 0..shorter.size { longer.at(index) == shorter.at(index) } by {
+    prove index * shorter.width <= shorter.size * shorter.width
+  }
+}
+
+// A wide number lands above the narrow ones that haven't moved, and below the wide ones that have.
+proof fn widening_spares_others(
+  words: [u64],
+  before: [u64],
+  size: Count,
+  index: Int,
+  narrow: Width,
+  wide: Width,
+) {
+  require 0 <= index < size, narrow <= wide, words.size == before.size == words_for(size, wide)
+  require every bit in 0..words.size * 64 {
+    index * wide <= bit < index * wide + wide or is_set(words, bit) == is_set(before, bit)
+  }
+
+  claim every i in 0..index {
+    bits_at(words, i * narrow, narrow) == bits_at(before, i * narrow, narrow)
+  } by {
+    prove i * narrow + narrow <= index * narrow <= index * wide <= size * wide
+    same_bits_read_alike(words, i * narrow, before, i * narrow, narrow)
+  }
+
+  claim every i in index + 1..size {
+    bits_at(words, i * wide, wide) == bits_at(before, i * wide, wide)
+  } by {
+    prove index * wide + wide <= i * wide <= size * wide
+    same_bits_read_alike(words, i * wide, before, i * wide, wide)
   }
 }
 

@@ -57,3 +57,47 @@ proof fn slots_after_toggle(keys: RankedSet, before: RankedSet, key: Int) {
       == keys_in_block(before, block) + if block == key / block_size { change } else { 0 }
   }
 }
+
+proof fn slots_ignore_an_absent_last_key(longer: RankedSet, shorter: RankedSet) {
+  require longer.limit == shorter.limit + 1, not longer.holds(shorter.limit)
+  require every key in 0..shorter.limit { longer.holds(key) == shorter.holds(key) }
+  claim every key in 0..shorter.limit { slot(longer, key) == slot(shorter, key) } by {
+    ranked.count_after_edit(longer, shorter, shorter.limit, key / block_size * block_size, key)
+  }
+
+  claim every block in 0..longer.limit.ceil_div(block_size) {
+    keys_in_block(longer, block) == keys_in_block(shorter, block)
+  } by {
+    ranked.count_after_edit(
+      longer,
+      shorter,
+      shorter.limit,
+      block * block_size,
+      block_end(shorter, block),
+    )
+  }
+}
+
+// Each number in a block is some key's value.
+proof fn blocks_fit_their_values(map: SparseMap, width: Width) {
+  require every key in 0..map.keys.limit { map.at(key) < 1 << width }
+  claim every i, block in map.blocks { block.fits_in(width) } by {
+    first_slots_fit(map, width, i, block_end(map.keys, i))
+  }
+}
+
+proof fn first_slots_fit(map: SparseMap, width: Width, block: Int, end: Int) {
+  require every key in 0..map.keys.limit { map.at(key) < 1 << width }
+  require 0 <= block < map.blocks.size, 0 <= end <= block_end(map.keys, block)
+  decreases end
+  claim every index in 0..map.keys.held_in(block * block_size, end) {
+    map.blocks[block].at(index) < 1 << width
+  }
+
+  if end > block * block_size {
+    first_slots_fit(map, width, block, end - 1)
+    prove if map.holds(end - 1) {
+      map.at(end - 1) == map.blocks[block].at(map.keys.held_in(block * block_size, end - 1))
+    }
+  }
+}

@@ -46,3 +46,19 @@ proof fn checksum_goes_on(bytes: [u8], from: Int, to: Int) {
   crc.crc32_of_concatenation(0, bytes[..from * 8], bytes[from * 8..to * 8])
   prove bytes[..from * 8] + bytes[from * 8..to * 8] == bytes[..to * 8]
 }
+
+// A table that has the format's width is saved, and loaded, a word at a time.
+proof fn words_are_the_row(table: Packed) {
+  spec bits = table.size * table.width
+
+  claim every i in 0..bits.ceil_div(64) {
+    table.row_word(table.width, i) == row_word(table.words, bits, i)
+  } by {
+    packed.row_ends_in_zeros(table, table.width, i)
+    prove every k in 0..64 {
+      has_bit(table.row_word(table.width, i), k) == has_bit(row_word(table.words, bits, i), k)
+    } by {
+      if i * 64 + k < bits { packed.own_row_is_words(table, i, k) }
+    }
+  }
+}
