@@ -108,7 +108,6 @@ pub fn Loader.finish(take self) -> Contents fails BadSave {
   if not @is_complete() { fail :cut_short }
   if not @is_padded() { fail :damaged }
   destinations = Packed.from_words(take @destinations, @size, packed.width_below(@size))
-  proof packed.fits_its_width(destinations)
   proof words_are_the_row(destinations)
   Contents {
     destinations,

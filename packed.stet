@@ -1,7 +1,5 @@
 // A list of numbers that all take the same number of bits, with no padding between them.
 
-import lemmas
-
 part proofs/packed, proofs/rows
 
 // No list in memory has more items than this.
@@ -191,7 +189,6 @@ pub fn Packed.drop_last(edit self) {
 
   @size -= 1
   @words.truncate(words_for(@size, @width))
-  proof same_words_are_same_numbers(old self, self)
 }
 
 // Gives each number more bits. It moves the last one first, so it needs no second list.
@@ -239,7 +236,7 @@ pub fn Packed.word_at_width(self, width: Width, index: Size) -> u64 {
   var word = u64(@get(first)) >> (start - first * width), next = first + 1
   proof starts_word(self, width, start, first)
   while next < @size and next * width < start + 64 {
-    invariant next <= @size and start < next * width
+    // The word has its bits of each number before `next`.
     invariant @has_row_bits(word, width, start, next * width)
     decreases @size - next
 

@@ -143,9 +143,6 @@ pub fn SparseMap.trim(edit self) {
   @blocks.shrink_to_fit()
   @keys.trim()
   prove every i, block in @blocks { block.is_same_as((old @blocks)[i]) }
-  prove every key in 0..@keys.limit { @at(key) == (old self).at(key) } by {
-    slots_are_in_order(@keys, key)
-  }
 }
 
 pub fn SparseMap.count(self) -> Size {

@@ -209,10 +209,7 @@ proof fn saved_table_is_padded(loaded: [u64], saved: Packed, width: Width) {
 
   claim ends_in_zeros(loaded, bits)
 
-  if bits % 64 > 0 {
-    packed.row_ends_in_zeros(saved, width, bits / 64)
-    needs_no_mask(loaded[bits / 64], bits % 64)
-  }
+  if bits % 64 > 0 { needs_no_mask(loaded[bits / 64], bits % 64) }
 }
 
 proof fn needs_no_mask(word: u64, bits: Offset) {

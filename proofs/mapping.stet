@@ -166,7 +166,6 @@ pub proof fn keeps_walks(longer: Packed, shorter: Packed, start: Int) {
 
   claim cycle_length(longer, start) == cycle_length(shorter, start)
 
-  walk_comes_back(longer, start)
   walk_comes_back(shorter, start)
 }
 

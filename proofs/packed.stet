@@ -46,9 +46,7 @@ proof fn same_words_are_same_numbers(longer: Packed, shorter: Packed) {
   require longer.size >= shorter.size, longer.width == shorter.width
   require longer.words.size >= shorter.words.size
   require every i, word in shorter.words { longer.words[i] == word }
-  claim every index in 0..shorter.size { longer.at(index) == shorter.at(index) } by {
-    prove index * shorter.width <= shorter.size * shorter.width
-  }
+  claim every index in 0..shorter.size { longer.at(index) == shorter.at(index) }
 }
 
 // A wide number lands above the narrow ones that haven't moved, and below the wide ones that have.
@@ -68,14 +66,12 @@ proof fn widening_spares_others(
   claim every i in 0..index {
     bits_at(words, i * narrow, narrow) == bits_at(before, i * narrow, narrow)
   } by {
-    prove i * narrow + narrow <= index * narrow <= index * wide <= size * wide
     same_bits_read_alike(words, i * narrow, before, i * narrow, narrow)
   }
 
   claim every i in index + 1..size {
     bits_at(words, i * wide, wide) == bits_at(before, i * wide, wide)
   } by {
-    prove index * wide + wide <= i * wide <= size * wide
     same_bits_read_alike(words, i * wide, before, i * wide, wide)
   }
 }

@@ -21,13 +21,9 @@ proof fn adding_keeps_the_rule(long: Shortcuts, long_next: Packed, short: Shortc
 
   claim long.is_legal(long_next)
 
-  unfold short.is_legal(next)
   mapping.one_more_keeps_one_to_one(long_next, next)
   keeps_each_cycle(long, long_next, short, next)
   mapping.next_step(long_next, item, 0)
-  reaches_stop(long, long_next, item)
-  prove long.is_served(long_next, item) and not long.is_broken(long_next, item)
-  unfold long.is_legal(long_next)
 }
 
 proof fn dropping_keeps_the_rule(
@@ -41,9 +37,7 @@ proof fn dropping_keeps_the_rule(
   claim short.is_legal(next)
 
   unfold long.is_legal(long_next)
-  mapping.one_more_keeps_one_to_one(long_next, next)
   keeps_each_cycle(long, long_next, short, next)
-  unfold short.is_legal(next)
 }
 
 proof fn keeps_each_cycle(long: Shortcuts, long_next: Packed, short: Shortcuts, next: Packed) {
@@ -75,8 +69,6 @@ proof fn keeps_reach(
   claim long.stop(long_next, start) == short.stop(next, start)
 
   mapping.keeps_walks(long_next, next, start)
-  reaches_stop(long, long_next, start)
-  reaches_stop(short, next, start)
 }
 
 // A shortcut leads to the owner of the position that comes just before it.

@@ -39,23 +39,6 @@ proof fn bit_of_row(numbers: Packed, width: Width, index: Int, k: Int) {
   require 0 <= index < numbers.size, numbers.at(index) < 1 << width
   claim has_bit(u64(numbers.at(index)), k)
     == (0 <= k < width and numbers.row_bit(width, index * width + k))
-
-  if 0 <= k < width {
-    prove index * width + width <= numbers.size * width
-    prove (index * width + k) / width == index and (index * width + k) % width == k
-  } else if width <= k < 64 {
-    has_no_high_bit(u64(numbers.at(index)), width, k)
-  }
-}
-
-proof fn has_no_high_bit(number: u64, width: Width, k: Offset) {
-  require number < 1 << width, k >= width
-  claim not has_bit(number, k)
-}
-
-proof fn bit_of_shifts(word: u64, number: u64, shift: Offset, k: Offset) {
-  claim has_bit(number >> shift, k) == has_bit(number, k + shift)
-  claim has_bit(word | (number <<% shift), k) == (has_bit(word, k) or has_bit(number, k - shift))
 }
 
 proof fn starts_word(numbers: Packed, width: Width, start: Int, first: Int) {
@@ -71,7 +54,6 @@ proof fn starts_word(numbers: Packed, width: Width, start: Int, first: Int) {
   prove every k in 0..64 {
     has_bit(number >> skipped, k) == (skipped + k < width and numbers.row_bit(width, start + k))
   } by {
-    bit_of_shifts(0, number, skipped, k)
     bit_of_row(numbers, width, first, skipped + k)
   }
 }
@@ -91,7 +73,6 @@ proof fn extends_word(numbers: Packed, word: u64, width: Width, start: Int, next
     has_bit(word | (number <<% filled), k)
       == (k < filled + width and numbers.row_bit(width, start + k))
   } by {
-    bit_of_shifts(word, number, filled, k)
     bit_of_row(numbers, width, next, k - filled)
   }
 }
@@ -105,8 +86,6 @@ proof fn ends_word(numbers: Packed, word: u64, width: Width, index: Int, next: I
     has_bit(word, k) == has_bit(numbers.row_word(width, index), k)
   }
 }
-
-pub proof fn fits_its_width(numbers: Packed) { claim numbers.fits_in(numbers.width) }
 
 proof fn bit_of_number(words: [u64], start: Int, width: Width, k: Offset) {
   require start >= 0, start / 64 + 1 < words.size, k < width
@@ -144,9 +123,6 @@ pub proof fn same_rows_are_same_numbers(a: Packed, b: Packed, width: Width) {
       bit_of_row(a, width, index, k)
       bit_of_row(b, width, index, k)
       prove has_bit(a.row_word(width, bit / 64), bit % 64) == a.row_bit(width, bit)
-      prove has_bit(b.row_word(width, bit / 64), bit % 64) == b.row_bit(width, bit)
     }
-
-    lemmas.same_bits_are_equal(u64(a.at(index)), u64(b.at(index)))
   }
 }

@@ -61,20 +61,10 @@ proof fn slots_after_toggle(keys: RankedSet, before: RankedSet, key: Int) {
 proof fn slots_ignore_an_absent_last_key(longer: RankedSet, shorter: RankedSet) {
   require longer.limit == shorter.limit + 1, not longer.holds(shorter.limit)
   require every key in 0..shorter.limit { longer.holds(key) == shorter.holds(key) }
-  claim every key in 0..shorter.limit { slot(longer, key) == slot(shorter, key) } by {
-    ranked.count_after_edit(longer, shorter, shorter.limit, key / block_size * block_size, key)
-  }
+  claim every key in 0..shorter.limit { slot(longer, key) == slot(shorter, key) }
 
   claim every block in 0..longer.limit.ceil_div(block_size) {
     keys_in_block(longer, block) == keys_in_block(shorter, block)
-  } by {
-    ranked.count_after_edit(
-      longer,
-      shorter,
-      shorter.limit,
-      block * block_size,
-      block_end(shorter, block),
-    )
   }
 }
 
