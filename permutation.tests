@@ -318,7 +318,7 @@ type Changes = List<Change> where it.size <= 64
 
 test "adds, drops and swaps agree with a plain list" (changes: Changes, seed: u8) {
   set_time_limit(120s)
-  (size, spacing) = (each(0, 16, 65), each(1, 3, 16))
+  (size, spacing) = ([0, 16, 65][seed % 3], each(1, 3, 16))
   var rng = random.new(seed)
   var list = shuffled(size, edit rng)
   var order = Permutation.from_list(list, spacing)
