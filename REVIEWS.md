@@ -43,3 +43,43 @@ None of these is counted as a bug, but each could hurt a user.
   I made it treat an empty piece as the end. `stet prove` still passed, though a good save in pieces was
   refused as cut short. A test caught it. So README should call that step only tested.
 - README's rule that no call panics leaves out the spacing. A spacing of 0 panics.
+
+## 2027-01-08, a second review, at 4fe45b2
+**One small bug, about memory.** I saw no wrong answer and no lost data.
+
+### Bug: building borrows more memory than README says
+- **Input.** `Permutation.from_fn(n, i => (i + n - 1000) % n)` with `n = 10_000_000`, at the default
+  spacing, inside `tasks.isolated` with a memory limit of 37,148,512 bytes. That's its `memory_bytes()`
+  and three bits an item, which is the allowance that test/memory.stet gives.
+- **Right answer.** It's built. README says that building borrows "two or three more bits for each
+  item", and makes an exception only for spacings 1 and 2.
+- **What it did.** The task was stopped for lack of memory. It fits with 3.4 bits an item.
+
+Ordinary shuffles meet it too. With the same allowance, and the list held outside the task, `from_list`
+was stopped on all 43 that I tried: 20 of 2,097,252 items, 20 of ten million and 3 of a hundred million.
+`p.then(p)` was stopped on 41 of them. The worst that I measured needed about 4 bits an item. With no
+limit, building a hundred million shuffled items raised the process's peak by 440 MB, where README's
+figures allow 411 MB. That's 5.3 bits an item, and the process still held 438 MB of it on return.
+
+### What else I tried
+- The memory that loading, `each_cycle` and `apply` borrow, on nine permutations at each of three sizes.
+  All stayed under three bits an item. So did the process, loading a hundred million from a file.
+- Real files and pipes: a save piped through two loaders, two saves joined or spliced, endless bytes
+  after one, a link, two writers at once, and a file replaced or overwritten while it was loaded. Each
+  load succeeded with one of the saves, or was refused for a fitting reason.
+- Eight tasks that add, swap and drop on one shared permutation, and save copies of it through a closure
+  that waits. 700 frozen versions kept for undo, and `==` inside records, tuples and lists. All were
+  right. Changing a permutation from its own `save` or `each_cycle` closure doesn't compile.
+- Each call that takes an index, with -1, the largest Int and the item that was just dropped. All panic,
+  as README says.
+- The package's tests as Wasm, where 90 passed and 4 don't apply, and eight of them as JavaScript, which
+  passed. The whole set hadn't finished as JavaScript after 280 s. `stet release` passes.
+
+### For the owner to decide
+1. **`memory_bytes()` and `shortcut_count()` take time in proportion to the size,** and README doesn't
+   say so. At a hundred million items, a call takes 48 µs and 0.7 ms. So growing an empty permutation by
+   `while p.memory_bytes() < 100_000_000 { p.add() }` took about three minutes, where thirty million
+   adds alone take 1 s. I didn't count it, since these two may be meant only for occasional reports.
+2. **`cycles()` can take 19 times the permutation's memory.** On the identity of ten million items, which
+   holds 32 MB, the process reached 603 MB. That's the answer's own size, but README's only figure for
+   listing cycles is the two or three bits that it borrows. `each_cycle` avoids it.
