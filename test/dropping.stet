@@ -1,11 +1,14 @@
 // Drops items where there's no memory for a second table.
 
+import random
 import tasks
-import ../permutation { Permutation }
+import ../permutation { Permutation, Spacing }
+import ./support { Shape, draw, memory_left, verify }
 
-fn verify(is_true: Bool, what: Str) {
-  if not is_true { panic("wrong: {what}") }
-}
+const spacings: List<Spacing> = [3, 16]
+
+// The runtime only says what memory is left if there's a limit.
+const roomy = tasks.Limits { memory: 1 << 28 }
 
 fn drop_a_whole_cycle() {
   var order = Permutation.from_fn(8_000_000, item => (item + 1) % 8_000_000)
@@ -31,7 +34,37 @@ fn is_identity(order: Permutation, size: Int) -> Bool {
   order.size() == size and every item in 0..size { order.forward(item) == item }
 }
 
+// Fills all but `bytes` of the memory that's left while `work` runs.
+fn with_only(bytes: Int, work: fn()) {
+  ballast = List.filled(memory_left() - bytes, u8(0))
+  verify(memory_left() <= bytes, "the room that the ballast leaves")
+  work()
+  verify(ballast[bytes] == 0, "the ballast")
+}
+
+// Drops every item, in drawn runs with adds and swaps between them. Each run has only the room that
+// its last drop may borrow: three bits an item and a megabyte.
+fn drop_through_a_drawn_history(shape: Shape, spacing: Spacing) {
+  var rng = random.new(u64(spacing))
+  var order = Permutation.from_list(draw(shape, 1 << 20, spacing, edit rng), spacing)
+  while order.size() > 0 {
+    for _ in 0..rng.below(20_000) {
+      item = order.add()
+      order.swap(item, rng.below(item))
+    }
+
+    left = max(order.size() - rng.below(400_000), 0)
+    with_only(left * 3 / 8 + 1_000_000, () => while order.size() > left { order.drop() })
+  }
+}
+
 fn main() {
+  for spacing in spacings {
+    for shape in Shape.all {
+      tasks.isolated(roomy, f: () => drop_through_a_drawn_history(shape, spacing))
+    }
+  }
+
   tasks.isolated(tasks.Limits { memory: 30_000_000 }, f: () => drop_a_whole_cycle())
   tasks.isolated(tasks.Limits { memory: 36_000_000 }, f: () => { _ = widen_and_drop() })
 }
