@@ -1,10 +1,7 @@
 # Notes
 
 ## Open questions about the spec
-- **May a rare drop hold a copy of the table for a moment?** Stet can only give back a list's room by
-  copying it. Never giving it back would break rule 3 for good, and a table in pages made `forward`
-  about 30% slower. So I read rule 3 as being about what's held between calls, and the drop that gives
-  room back borrows one smaller table while it runs.
+None.
 
 ## Rules that must always hold
 1. Forward and backward lookups undo each other, whatever I've swapped, composed, added or dropped.
@@ -12,7 +9,8 @@
    and drops.
 3. At a spacing above 2, I never pay for a second table. However many swaps, adds and drops I make, I
    have at most twice the shortcuts of a new, equal permutation, and I pay only for those that I have
-   now. A cycle that's shorter than the spacing has none.
+   now. A cycle that's shorter than the spacing has none. Only `trim`, which I choose to call, may
+   borrow a copy of the table.
 4. Input with a repeated or missing position is refused, and I'm told that position. Any other
    input is accepted as I gave it.
 5. A swap changes the two entries that I named, and no others.
@@ -26,6 +24,7 @@
     the last position.
 11. If I add an item and drop it straight away, I have a permutation equal to the one that I started
     with.
+12. Dropping stays within the memory that's documented for it, whatever the reordering and its history.
 
 ## Other rules that a user would notice
 - A refusal names the first position that appears for a second time, or else the lowest that's missing.

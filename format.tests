@@ -42,7 +42,7 @@ test "a save agrees with one that's written by hand, and is about the size of it
 
 test "a table that's wider than it needs to be saves as a narrow one does" {
   size = each(0, 1, 2, 3, 16, 17, 63, 64, 65, 128, 256, 257, 2048)
-  var rng = random.new(1), wide = Packed.zeros(size, packed.width_below(size) + 1)
+  var rng = random.new(1), wide = Packed.zeros(size, each(packed.width_below(size) + 1, 48))
   list = shuffled(size, edit rng)
   for item, position in list { wide.set(item, position) }
 

@@ -251,6 +251,8 @@ pub fn Packed.word_at_width(self, width: Width, index: Size) -> u64 {
 
 pub fn Packed.memory_bytes(self) -> Int { @words.size * 8 }
 
+pub fn bytes_for(size: Count, width: Width) -> Int { words_for(size, width) * 8 }
+
 // Adds zeros until there are `count` words. A full List would double its room, which would cost as
 // much as a second table, so this rounds the room up by at most a 32nd.
 pub fn grow_words(edit words: List<u64>, count: Count) {

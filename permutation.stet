@@ -51,12 +51,12 @@ WrongSize is Shown {
 pub type Permutation {
   destinations: Packed,
   shortcuts: Shortcuts,
-  room: Count,  // The largest size that it has had since it was made, or last gave room back.
+  room: Count,  // The largest size that it has had since it was made or last trimmed.
 }
   claim is_one_to_one(@destinations)
   claim @destinations.size <= 1 << @destinations.width
   claim @destinations.width == packed.width_below(@room)
-  claim 0 <= @room - @destinations.size <= @room / 8
+  claim @destinations.size <= @room
   claim @shortcuts.previous.keys.limit == @destinations.size
   claim @shortcuts.is_legal(@destinations)
 
@@ -318,9 +318,8 @@ pub fn Permutation.add(edit self) -> ignorable Size {
 }
 
 // Drops the last item and the last position, and returns the position that the item had, or none
-// if there are no items. Any other item that went to the last position now goes there. Once an
-// eighth of the items have gone, one call takes time in proportion to the size, and borrows a copy
-// of the table, to give their room back.
+// if there are no items. Any other item that went to the last position now goes there. The item's
+// room is kept until `trim` is called.
 pub fn Permutation.drop(edit self) -> ignorable Size? {
   spec last = (old self).size() - 1
 
@@ -340,14 +339,20 @@ pub fn Permutation.drop(edit self) -> ignorable Size? {
   position = @forward(size)
   @swap(size, @backward(size))
   @shortcuts.drop_entry(edit @destinations)
-
-  // If it didn't wait, a size that hovers around a power of two would repack on every call.
-  if @room - size > @room / 8 {
-    @shortcuts.trim(edit @destinations)
-    @room = size
-  }
-
   position
+}
+
+// Gives back the room of dropped items, and any bits that positions no longer need. If there's any,
+// it takes time in proportion to the size, and holds the old table and the new one until it
+// returns.
+pub fn Permutation.trim(edit self) {
+  claim never panics
+  claim terminates
+  claim @is_copy_of(old self)
+
+  if @room == @size() { return }
+  @shortcuts.trim(edit @destinations)
+  @room = @destinations.size
 }
 
 // Composes two reorderings: this one first, and then `second`. The result has this one's spacing.
@@ -606,8 +611,7 @@ pub proof fn swaps_at_most_double_the_shortcuts(swapped: Permutation, fresh: Per
 // About how much the mapping and its shortcuts take, with the room that dropped items have left. It
 // leaves out the allocator's spare room.
 pub fn Permutation.memory_bytes(self) -> Int {
-  dropped_bits = (@room - @size()) * (@destinations.width + 1)
-  @destinations.memory_bytes() + @shortcuts.memory_bytes() + dropped_bits / 8
+  packed.bytes_for(@room, @destinations.width) + @shortcuts.memory_bytes(@room)
 }
 
 // The list that from_list would take. It has 64 bits for each item.

@@ -313,10 +313,10 @@ test "every small permutation can be dropped from until it's empty" {
   }
 }
 
-type Change = add | drop | swap_last(u8)
+type Change = add | drop | trim | swap_last(u8)
 type Changes = List<Change> where it.size <= 64
 
-test "adds, drops and swaps agree with a plain list" (changes: Changes, seed: u8) {
+test "adds, drops, trims and swaps agree with a plain list" (changes: Changes, seed: u8) {
   set_time_limit(120s)
   (size, spacing) = ([0, 16, 65][seed % 3], each(1, 3, 16))
   var rng = random.new(seed)
@@ -329,6 +329,7 @@ test "adds, drops and swaps agree with a plain list" (changes: Changes, seed: u8
         list.push(list.size)
       }
       :drop => expect order.drop() == drop_last(edit list)
+      :trim => order.trim()
       :swap_last(pick) => if list.size > 0 {
         order.swap(list.size - 1, Int(pick) % list.size)
         list.swap(list.size - 1, Int(pick) % list.size)
@@ -342,7 +343,7 @@ test "adds, drops and swaps agree with a plain list" (changes: Changes, seed: u8
 
 test "it grows through several blocks of shortcuts, shrinks to nothing and grows again" {
   set_time_limit(120s)
-  spacing = each(1, 3, 16)
+  (spacing, keeps_room) = each((1, false), (3, false), (16, false), (3, true))
   var rng = random.new(7), order = Permutation.identity(0, spacing), list = List<Int>()
   for size in [4100, 4096, 4097, 3600, 4200, 2048, 1500, 2049, 0, 70] {
     while list.size > size { expect order.drop() == drop_last(edit list) }
@@ -359,8 +360,23 @@ test "it grows through several blocks of shortcuts, shrinks to nothing and grows
     loaded = Permutation.from_bytes(order.to_bytes())
     expect loaded == order and loaded.to_bytes() == order.to_bytes()
     expect order.to_bytes().size <= order.memory_bytes() + 100
-    expect order.memory_bytes() <= loaded.memory_bytes() * 13 / 10
+    if keeps_room { continue }
+    order.trim()
+    expect order.memory_bytes() == loaded.memory_bytes() and order.to_bytes() == loaded.to_bytes()
   }
+}
+
+test "dropped items' room is reported until it's trimmed" {
+  var order = Permutation.identity(3 * 2048)
+  full_bytes = order.memory_bytes()
+  while order.size() > 5 { order.drop() }
+
+  // Two empty blocks of shortcuts have gone, which had two words each.
+  expect order.memory_bytes() == full_bytes - 32
+  expect order.to_bytes() == Permutation.identity(5).to_bytes()
+  order.trim()
+  expect order.memory_bytes() == Permutation.identity(5).memory_bytes()
+  expect_fresh(order, counting(5), 16)
 }
 
 fn drop_and_add_cheaply(edit order: Permutation) {

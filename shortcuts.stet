@@ -151,7 +151,7 @@ pub fn Shortcuts.drop_entry(edit self, edit next: Packed) {
 pub fn Shortcuts.trim(edit self, edit next: Packed) {
   proved require @is_legal(next)
   claim never panics
-  claim @spacing == old @spacing and next.is_same_as(old next)
+  claim @matches(old @spacing, old @previous.keys) and next.is_same_as(old next)
   claim next.width == packed.width_below(next.size)
   claim @is_legal(next)
 
@@ -163,7 +163,7 @@ pub fn Shortcuts.trim(edit self, edit next: Packed) {
 
 pub fn Shortcuts.count(self) -> Size { @previous.count() }
 
-pub fn Shortcuts.memory_bytes(self) -> Int { @previous.memory_bytes() }
+pub fn Shortcuts.memory_bytes(self, room: Count) -> Int { @previous.memory_bytes(room) }
 
 // The last shortcut at or before a position, or none if its cycle has none.
 fn Shortcuts.gap_start(self, next: Packed, position: Size) -> Size? {

@@ -151,8 +151,10 @@ pub fn SparseMap.count(self) -> Size {
   @keys.count_in(0, @keys.limit)
 }
 
-pub fn SparseMap.memory_bytes(self) -> Int {
-  @blocks.sum(block => block_size / 8 + block_header_bytes + block.memory_bytes())
+// `room` is the highest limit that it has had since it was made or last trimmed.
+pub fn SparseMap.memory_bytes(self, room: Count) -> Int {
+  room.ceil_div(block_size) * (block_size / 8 + block_header_bytes)
+    + @blocks.sum(block => block.memory_bytes())
 }
 
 fn SparseMap.index_in_block(self, key: Size) -> Int {

@@ -29,12 +29,12 @@ test "it agrees with a Map" (steps: List<Step>) {
 
 test "every key can have a value, and removing them gives the room back" {
   var map = SparseMap.new(limit)
-  empty_bytes = map.memory_bytes()
+  empty_bytes = map.memory_bytes(limit)
   for key in reverse 0..limit { map.put(key, limit - 1 - key) }
   for key in 0..limit {
     expect map.get(key) == limit - 1 - key
     map.remove(key)
   }
 
-  expect map.count() == 0 and map.memory_bytes() == empty_bytes
+  expect map.count() == 0 and map.memory_bytes(limit) == empty_bytes
 }

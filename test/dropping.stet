@@ -30,6 +30,19 @@ fn widen_and_drop() -> Permutation {
   order
 }
 
+fn get_the_room_back() {
+  before = memory_left()
+  var order = widen_and_drop()
+  while order.size() > 1_000_000 { order.drop() }
+
+  // The adds left up to a 32nd spare, which isn't reported.
+  (held, reported) = (before - memory_left(), order.memory_bytes())
+  verify(reported <= held <= reported + reported / 25, "the room that's reported as kept")
+  order.trim()
+  verify(order.memory_bytes() <= before - memory_left() < 4_000_000, "the memory after a trim")
+  verify(is_identity(order, 1_000_000), "what's left")
+}
+
 fn is_identity(order: Permutation, size: Int) -> Bool {
   order.size() == size and every item in 0..size { order.forward(item) == item }
 }
@@ -67,4 +80,5 @@ fn main() {
 
   tasks.isolated(tasks.Limits { memory: 30_000_000 }, f: () => drop_a_whole_cycle())
   tasks.isolated(tasks.Limits { memory: 36_000_000 }, f: () => { _ = widen_and_drop() })
+  tasks.isolated(roomy, f: () => get_the_room_back())
 }

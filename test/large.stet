@@ -4,12 +4,9 @@
 import random
 import streams
 import ../permutation { Permutation }
+import ./support { verify }
 
 const size = 1_200_001
-
-fn verify(is_true: Bool, what: Str) {
-  if not is_true { panic("wrong: {what}") }
-}
 
 fn saved_and_loaded(order: Permutation) -> Permutation {
   bytes = order.to_bytes()

@@ -3,10 +3,10 @@
 
 import crc
 import random
-import runtime
 import streams
 import tasks
 import ../permutation { BadSave, Permutation, Spacing }
+import ./support { memory_left }
 
 const width = 18
 const size = 1 << width
@@ -17,10 +17,6 @@ const spacings: List<Spacing> = [1, 2, 4, 16, 64]
 
 // The runtime counts whole pages of 8 KB, and each size of block has some that are partly used.
 const allocator_bytes = 128 << 10
-
-fn memory_left() -> Int {
-  runtime.read(:memory_left) else panic("main sets a memory limit")
-}
 
 // Counts down each column of a grid in turn, starting from some row.
 fn cell(step: Int, rows: Int, first_row: Int) -> Int {
@@ -86,24 +82,29 @@ fn follow_a_drawn_history(spacing: Spacing) {
   }
 }
 
-// Spare room stays small on the way up, and is given back on the way down.
+// Spare room stays small on the way up. On the way down it's reported, until a trim gives it back.
 fn grow_and_shrink(spacing: Spacing) {
   before = memory_left()
-  var order = Permutation.identity(0, spacing), rng = random.new(u64(spacing))
+  var order = Permutation.identity(0, spacing), rng = random.new(u64(spacing)), room = 0
   for step in 0..4 * size {
     if step < 2 * size {
       item = order.add()
       order.swap(item, rng.below(item + 1))
+      room = order.size()
     } else {
       order.drop()
     }
 
     if order.size() % 4096 != 1 { continue }
-    bits = u64(order.size() - 1).bit_width()
-    needed = (order.size() + order.shortcut_count()) * bits / 8 + order.size() * 12 / 80
-    spare = if step < 2 * size { needed / 25 } else { needed / 4 }
+    if step >= 2 * size and rng.below(16) == 0 {
+      order.trim()
+      room = order.size()
+    }
+
+    bits = u64(room - 1).bit_width()
+    needed = (room + order.shortcut_count()) * bits / 8 + room * 12 / 80
     (held, reported) = (before - memory_left(), order.memory_bytes())
-    if held > needed + spare + allocator_bytes
+    if held > needed + needed / 25 + allocator_bytes
         or (held - reported).abs() > reported / 25 + allocator_bytes {
       panic("at step {step}, spacing {spacing}: needs {needed}, holds {held}, reports {reported}")
     }

@@ -1,4 +1,4 @@
-// What the scripts that limit memory have in common.
+// What the scripts have in common.
 
 import random
 import runtime
