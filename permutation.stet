@@ -10,7 +10,7 @@ import ./packed { Packed }
 import ./scout { Scout }
 import ./shortcuts { Shortcuts }
 import ./sparse { SparseMap }
-import ./tour { Tour }
+import ./tour { Tour, set_with_room }
 
 part proofs/permutation
 
@@ -120,7 +120,7 @@ pub fn Permutation.from_fn<E>(
   }
 
   var destinations = Packed.zeros(size, packed.width_below(size))
-  var seen = BitSet.new(), has_stray = false
+  var seen = set_with_room(size), has_stray = false
   spec var placed = List<Int>()
   for item in 0..size {
     invariant destinations.size == size and size <= 1 << destinations.width
@@ -391,7 +391,7 @@ pub fn Permutation.apply<T: Any>(self, edit items: [T]) fails WrongSize {
   }
 
   @check_size(items.size)
-  var moved = BitSet.new(), scout = Scout.new(@destinations)
+  var moved = set_with_room(@size()), scout = Scout.new(@destinations)
   for start in 0..@size() {
     invariant has_whole_cycles(moved, @destinations, start)
     invariant every i in 0..@size() {
@@ -433,7 +433,7 @@ pub fn Permutation.undo<T: Any>(self, edit items: [T]) fails WrongSize {
   }
 
   @check_size(items.size)
-  var filled = BitSet.new(), scout = Scout.new(@destinations)
+  var filled = set_with_room(@size()), scout = Scout.new(@destinations)
   for start in 0..@size() {
     invariant has_whole_cycles(filled, @destinations, start)
     invariant every i in 0..@size() {
@@ -735,9 +735,10 @@ fn finish_loading(take loader: Loader) -> Permutation fails BadSave | NotAPermut
   proof contents_are_as_saved(contents)
   Contents { destinations, marks, spacing, has_trailing_bytes } = take contents
   check_positions(destinations)
+  spec saved_marks = marks
   restored = Shortcuts.restore(destinations, spacing, marks) else fail BadSave.damaged
   if has_trailing_bytes { fail BadSave.trailing_bytes }
-  proof format.saves_again_alike(destinations, marks, restored.previous.keys, spacing)
+  proof format.saves_again_alike(destinations, saved_marks, restored.previous.keys, spacing)
   Permutation { room: destinations.size, destinations, shortcuts: restored }
 }
 
@@ -759,7 +760,7 @@ fn check_positions(destinations: Packed) fails NotAPermutation {
     }
   }
 
-  var seen = BitSet.new(), has_stray = false
+  var seen = set_with_room(destinations.size), has_stray = false
   spec var placed = List<Int>()
   for item in 0..destinations.size {
     invariant every position in 0..size { seen.has(position) == placed.has(position) }

@@ -11,54 +11,31 @@ data Leg { at: Size, has_arrived: Bool = false }
 
 // Puts a shortcut at each mark, or returns none if that would break the rule. It takes at most one
 // step from each position, whatever the spacing.
-pub fn Shortcuts.restore(next: Packed, spacing: Spacing, marks: RankedSet) -> Shortcuts? {
+pub fn Shortcuts.restore(next: Packed, spacing: Spacing, take marks: RankedSet) -> Shortcuts? {
   proved require is_one_to_one(next) and marks.limit == next.size
   claim never panics
   claim terminates
-  claim if result is some(restored) { restored.is_legal(next) and restored.matches(spacing, marks) }
+  claim if result is some(restored) {
+    restored.is_legal(next) and restored.matches(spacing, old marks)
+  }
+
   claim every saved: Shortcuts {
-    if saved.is_legal(next) and saved.matches(spacing, marks) { result is not none }
+    if saved.is_legal(next) and saved.matches(spacing, old marks) { result is not none }
   }
 
   // The walks would refuse these too, but only once they had taken up to a second table.
   proof legal_marks_are_few(next, spacing, marks)
   if marks.count_in(0, marks.limit) > 2 * next.size / spacing { return none }
 
-  var shortcuts = Shortcuts.unlinked(spacing, marks), served = set_with_room(next.size)
+  var shortcuts = Shortcuts { spacing, previous: SparseMap.zeros(marks) }
+  var served = set_with_room(next.size)
   spec unlinked = shortcuts
-  proof matches_only_if_well_placed(unlinked, next, marks)
+  proof matches_only_if_well_placed(unlinked, next, old marks)
   if not shortcuts.link_all(next, edit served) { return none }
   proof gaps_are_alike(shortcuts, next, unlinked, next)
   if not shortcuts.serves_all(next, edit served) { return none }
   proof linked_is_legal(shortcuts, unlinked, next)
   shortcuts
-}
-
-// Each shortcut leads to itself.
-fn Shortcuts.unlinked(spacing: Spacing, marks: RankedSet) -> Shortcuts {
-  claim never panics
-  claim result.matches(spacing, marks)
-
-  var previous = SparseMap.new(marks.limit)
-  for position in 0..marks.limit {
-    invariant every key in 0..marks.limit {
-      previous.holds(key) == (key < position and marks.holds(key))
-    }
-
-    if marks.has(position) { previous.put(position, position) }
-  }
-
-  Shortcuts { spacing, previous }
-}
-
-// An empty set that won't need to double its room.
-fn set_with_room(limit: Count) -> BitSet {
-  claim every position in 0..limit { not result.has(position) }
-
-  var set = BitSet.new()
-  set.add(limit)
-  set.remove(limit)
-  set
 }
 
 // Leads each shortcut to the one before it, or returns false if a gap has the wrong length.

@@ -9,7 +9,7 @@ import ./mapping { cycle_length, cycle_of, distance, is_one_to_one, walk }
 import ./packed { Count, Packed }
 import ./ranked { RankedSet }
 import ./sparse { SparseMap }
-import ./tour { Tour }
+import ./tour { Tour, set_with_room }
 
 part layout
 part restoring

@@ -29,6 +29,20 @@ pub fn SparseMap.new(limit: Count) -> SparseMap {
   SparseMap { keys, blocks, width }
 }
 
+// Returns a map in which each of these keys has the value 0. Each block is made at its full size.
+pub fn SparseMap.zeros(take keys: RankedSet) -> SparseMap {
+  claim never panics
+  claim identical(result.keys, old keys)
+
+  width = packed.width_below(keys.limit)
+  blocks = List.filled_by(keys.limit.ceil_div(block_size), block => {
+    end = min((block + 1) * block_size, keys.limit)
+    Packed.zeros(keys.count_in(block * block_size, end), width)
+  })
+
+  SparseMap { keys, blocks, width }
+}
+
 // What claims say in place of `has`.
 pub spec fn SparseMap.holds(self, key: Int) -> Bool { @keys.holds(key) }
 

@@ -38,3 +38,11 @@ test "every key can have a value, and removing them gives the room back" {
 
   expect map.count() == 0 and map.memory_bytes(limit) == empty_bytes
 }
+
+test "a map that's made from its keys is like one that they were put in" {
+  var grown = SparseMap.new(limit)
+  for key in edge_keys { grown.put(key, 0) }
+  map = SparseMap.zeros(grown.keys)
+  expect map.count() == edge_keys.size and edge_keys.all(key => map.get(key) == 0)
+  expect map.memory_bytes(limit) == grown.memory_bytes(limit)
+}
