@@ -24,7 +24,8 @@ None.
     the last position.
 11. If I add an item and drop it straight away, I have a permutation equal to the one that I started
     with.
-12. Dropping stays within the memory that's documented for it, whatever the reordering and its history.
+12. Building, composing and dropping stay within the memory that's documented for them, whatever the
+    reordering and its history.
 
 ## Other rules that a user would notice
 - A refusal names the first position that appears for a second time, or else the lowest that's missing.

@@ -12,10 +12,12 @@ import ./sparse { SparseMap }
 import ./tour { Tour, set_with_room }
 
 part layout
+part marking
 part restoring
 part proofs/counting
 part proofs/gaps
 part proofs/laying
+part proofs/marking
 part proofs/resizing
 part proofs/restoring
 part proofs/swapping
@@ -29,6 +31,18 @@ pub type Shortcuts { pub readonly spacing: Spacing, pub readonly previous: Spars
 pub data Lookup { item: Size, steps: Size }
 
 pub fn Shortcuts.new(next: Packed, spacing: Spacing) -> Shortcuts {
+  proved require is_one_to_one(next)
+  claim never panics
+  claim terminates
+  claim result.spacing == spacing and result.is_legal(next)
+
+  // With so few gaps, a second walk couldn't take many side by side, and growing wastes little.
+  if next.size / spacing < legs_per_batch { return Shortcuts.lay_each_cycle(next, spacing) }
+  Shortcuts.mark_and_link(next, spacing)
+}
+
+// Adds each shortcut as one walk comes to it.
+fn Shortcuts.lay_each_cycle(next: Packed, spacing: Spacing) -> Shortcuts {
   proved require is_one_to_one(next)
   claim never panics
   claim terminates
@@ -264,16 +278,26 @@ fn Shortcuts.move_back(edit self, next: Packed, shortcut: Size) -> Size {
   claim @has_moved(old self, shortcut, result)
 
   earlier = @previous.get(shortcut)
-  var middle = earlier
-  for steps in 0..@min_gap() {
-    invariant middle == walk(next, earlier, steps)
-
-    middle = next.get(middle)
-  }
-
+  middle = follow(next, earlier, @min_gap())
   @previous.remove(shortcut)
   @previous.put(middle, earlier)
   middle
 }
 
 fn Shortcuts.min_gap(self) -> Int { @spacing.ceil_div(2) }
+
+// Where a position leads after some steps.
+fn follow(next: Packed, start: Size, steps: Size) -> Size {
+  proved require is_one_to_one(next) and start < next.size
+  claim never panics
+  claim result == walk(next, start, steps)
+
+  var at = start
+  for taken in 0..steps {
+    invariant at == walk(next, start, taken)
+
+    at = next.get(at)
+  }
+
+  at
+}

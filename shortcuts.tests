@@ -3,7 +3,8 @@
 // length, including those that only a long series of swaps would reach, and expect a legal one
 // after.
 
-import ./model { counting, cycles_of }
+import random
+import ./model { all_orders, counting, cycles_of, rotation, shuffled }
 
 // The rule at the top of shortcuts.stet, checked on a plain list.
 fn is_legal(shortcuts: Shortcuts, list: [Int]) -> Bool {
@@ -58,9 +59,13 @@ fn build(cycles: [Layout], spacing: Spacing) -> (List<Int>, Packed, Shortcuts) {
     }
   }
 
-  var next = Packed.zeros(size, packed.width_below(size))
+  (list, pack(list), Shortcuts { spacing, previous })
+}
+
+fn pack(list: [Int]) -> Packed {
+  var next = Packed.zeros(list.size, packed.width_below(list.size))
   for item, position in list { next.set(item, position) }
-  (list, next, Shortcuts { spacing, previous })
+  next
 }
 
 // Tries each `a` in the first cycle with each other `b` in the last.
@@ -176,4 +181,25 @@ fn restores_cheaply(spacing: Spacing) -> Bool {
 test "restoring takes at most one step from each position, whatever spacing is stated" {
   spacing = each(1, 19, 20, 21, Size.largest())
   expect restores_cheaply(spacing) == (spacing == 20)
+}
+
+fn expect_same_both_ways(list: [Int], spacing: Spacing) {
+  linked = Shortcuts.mark_and_link(pack(list), spacing)
+  expect is_legal(linked, list)
+  expect linked.links() == Shortcuts.lay_each_cycle(pack(list), spacing).links()
+}
+
+test "marking and linking agrees with laying, on every small permutation" {
+  spacing = each(1..=6)
+  for list in all_orders(each(0..=5)) { expect_same_both_ways(list, spacing) }
+}
+
+test "so it does on one cycle, whatever is left over after its last full gap" {
+  spacing = each(1..=17)
+  for size in 0..=4 * spacing { expect_same_both_ways(rotation(size), spacing) }
+}
+
+test "so it does on a shuffle that has several blocks of shortcuts" {
+  var rng = random.new(1)
+  expect_same_both_ways(shuffled(4097, edit rng), each(1, 3, 16, 101, Size.largest()))
 }

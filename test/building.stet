@@ -5,7 +5,7 @@ import tasks
 import ../permutation { Count, Permutation, Spacing }
 import ./support { Shape, draw, verify }
 
-const spacings: List<Spacing> = [3, 4, 16]
+pub const spacings: List<Spacing> = [3, 4, 16]
 
 fn build_a_rotation() {
   size = 10_000_000
@@ -19,7 +19,7 @@ fn verify_fits<E: Copy>(expected: Permutation, make: concurrent fn() -> Permutat
   tasks.isolated(limits, f: () => verify(make() == expected, "what's made in little room"))
 }
 
-fn make_in_each_way(shape: Shape, size: Count, spacing: Spacing) {
+pub fn make_in_each_way(shape: Shape, size: Count, spacing: Spacing) {
   var rng = random.new(u64(spacing))
   list = draw(shape, size, spacing, edit rng)
   order = Permutation.from_list(list, spacing)
@@ -32,11 +32,10 @@ fn make_in_each_way(shape: Shape, size: Count, spacing: Spacing) {
 fn main() {
   // This is just past a size where a list of bits would double its room.
   size = 2_097_252
-  for spacing in spacings + [100, 20_000] {
+  for spacing in spacings {
     for shape in Shape.all { make_in_each_way(shape, size, spacing) }
     verify_fits(Permutation.identity(size, spacing), () => Permutation.identity(size, spacing))
   }
 
-  for spacing in spacings { make_in_each_way(:shuffle, 10_000_000, spacing) }
   tasks.isolated(tasks.Limits { memory: 33_398_512 + 3_750_000 }, f: () => build_a_rotation())
 }
