@@ -257,3 +257,45 @@ test "loading doesn't wait for the end of endless bytes" {
   expect Permutation.load(() => good_save()) fails BadSave.trailing_bytes
   expect Permutation.load(() => List.filled(1, u8(0))) fails BadSave.not_a_save
 }
+
+// A source gives this many empty pieces, and then these bytes, or else the end.
+data Pause { empty_pieces: Int, piece: List<u8>? }
+
+const for_ever = Pause { empty_pieces: Int.max_value(), piece: none }
+const stalled = "the source stalled, giving only empty pieces"
+
+// What loading says of such a source, and how many times it asked.
+fn verdict_after(pauses: [Pause]) -> (Text, Int) {
+  var requests = 0, done = 0, waited = 0
+  order = Permutation.load(() => {
+    requests += 1
+    if waited > 1_100_000 { panic("it keeps asking") }
+    if waited < pauses[done].empty_pieces {
+      waited += 1
+      return []
+    }
+
+    (done, waited) = (done + 1, 0)
+    pauses[done - 1].piece
+  }) catch problem {
+    return ("{problem}", requests)
+  }
+
+  ("{order.to_list()}", requests)
+}
+
+test "a source that only gives empty pieces has stalled, whether or not the save is complete" {
+  set_time_limit(120s)
+  whole = Pause { empty_pieces: 0, piece: save_by_hand([2, 0, 1, 3], 16, []) }
+  expect verdict_after([whole, for_ever]) == (stalled, 1_000_002)
+  expect verdict_after([for_ever]) == (stalled, 1_000_001)
+}
+
+test "a million empty pieces in a row are allowed, and any bytes restart the count" {
+  set_time_limit(120s)
+  bytes = save_by_hand([2, 0, 1, 3], 16, [])
+  pieces: List<List<u8>?> = [copy bytes[..10], copy bytes[10..], none]
+  pauses = pieces.map(piece => Pause { empty_pieces: 1_000_000, piece })
+  expect verdict_after(pauses) == ("[2, 0, 1, 3]", 3_000_003)
+  expect verdict_after(pauses[2..]) == (cut_short, 1_000_001)
+}
