@@ -22,6 +22,9 @@ pub type Spacing = shortcuts.Spacing
 
 pub const default_spacing: Spacing = 16
 
+// The most empty pieces in a row that `load` accepts.
+pub const max_empty_pieces = 1_000_000
+
 // Why some input was refused. Each case holds the position that's at fault.
 pub type NotAPermutation = repeated(Size) | missing(Size)
 
@@ -228,6 +231,8 @@ pub fn Permutation.load<E>(next_piece: fn() -> List<u8>? fails E) -> Permutation
   claim before ask_for_piece(_) {
     ask_for_piece never failed and not ask_for_piece returned none
   }
+
+  claim before ask_for_piece(_) { empty_run() <= max_empty_pieces }
 
   proof saves_are_intact()
   var loader = Loader.new()
@@ -693,6 +698,15 @@ inline fn ask_for_piece<E>(next_piece: fn() -> List<u8>? fails E) -> List<u8>? f
 // The pieces that `load` has been given so far, joined together.
 spec fn received() -> [u8] {
   ask_for_piece.calls.flat_map(call => if call.result is some(some(piece)) { piece } else { [] })
+}
+
+// How many of the latest answers to `load` have all been empty pieces.
+spec fn empty_run() -> Int {
+  last_run(ask_for_piece.calls.map(call => call.result is some(some(piece)) and piece.size == 0))
+}
+
+spec fn last_run(are_empty: [Bool]) -> Int {
+  if are_empty.last() == true { last_run(are_empty[..are_empty.size - 1]) + 1 } else { 0 }
 }
 
 fn Permutation.check_size(self, size: Size) {

@@ -130,6 +130,20 @@ pub fn loaded_finds_item(pieces: [List<u8>], swaps: [(Size, Size)], item: Size) 
   finds_item_after_swaps(edit order, swaps, item)
 }
 
+// Loading ends when the bytes do, even if empty pieces follow for ever.
+pub fn load_without_an_end(pieces: [List<u8>]) -> Permutation {
+  claim never panics
+  claim terminates
+  claim fails
+
+  var given: Size = 0
+  Permutation.load(() => {
+    if given >= pieces.size { return [] }
+    given += 1
+    pieces[given - 1]
+  })
+}
+
 // The round trip, from the caller's side.
 pub fn loads_what_was_saved(order: Permutation, position: Size) -> Bool {
   claim never panics
