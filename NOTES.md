@@ -17,7 +17,8 @@ None.
 6. Rearranging my list puts each item where the forward lookup says, and loses none.
 7. The list of cycles has every position exactly once, in the order that the mapping visits them.
 8. Whatever I save loads again, as the same reordering with the same spacing and shortcuts, however
-   the bytes are cut into pieces. Later releases still load it.
+   the bytes are cut into pieces, unless more than 1,000,000 in a row are empty. Later releases still
+   load it.
 9. Whatever bytes I load, it never crashes or hangs. Either they're refused, or I get a permutation
    that keeps all of these rules, even after more swaps.
 10. Adding changes no earlier item's destination. Dropping changes only that of the item that went to
@@ -26,6 +27,7 @@ None.
     with.
 12. Building, composing and dropping stay within the memory that's documented for them, whatever the
     reordering and its history.
+13. Loading ends whenever my source's bytes do, even if it then gives empty pieces for ever.
 
 ## Other rules that a user would notice
 - A refusal names the first position that appears for a second time, or else the lowest that's missing.
@@ -43,4 +45,6 @@ None.
   one. Shortcuts that are too close together are damage, just as those that are too far apart are.
 - Input of under eight bytes is cut short if it starts as a save does, and otherwise isn't a save.
 - Loading may refuse its input without asking for all of it, and never asks again after the end.
+- A wrong header or checksum, or a byte after the save, is refused as it arrives. Padding, positions and
+  shortcuts are checked at the end, so a source that stalls first is refused as stalled.
 - Saving never hands over an empty piece.

@@ -288,6 +288,8 @@ test "a source that only gives empty pieces has stalled, whether or not the save
   set_time_limit(120s)
   whole = Pause { empty_pieces: 0, piece: save_by_hand([2, 0, 1, 3], 16, []) }
   expect verdict_after([whole, for_ever]) == (stalled, 1_000_002)
+  start = Pause { empty_pieces: 5, piece: copy good_save()[..10] }
+  expect verdict_after([start, for_ever]) == (stalled, 1_000_007)
   expect verdict_after([for_ever]) == (stalled, 1_000_001)
 }
 

@@ -2,8 +2,14 @@
 
 part of format
 
-// Why some bytes were refused.
-pub type BadSave = not_a_save | unknown_version(u64) | cut_short | trailing_bytes | damaged
+// Why some bytes, or their source, were refused.
+pub type BadSave =
+  | not_a_save
+  | unknown_version(u64)
+  | cut_short
+  | trailing_bytes
+  | damaged
+  | stalled
 
 BadSave is Shown {
   fn text(self) -> Text {
@@ -13,6 +19,7 @@ BadSave is Shown {
       :cut_short => "the save is cut short"
       :trailing_bytes => "more bytes follow the end of the save"
       :damaged => "the save is damaged"
+      :stalled => "the source stalled, giving only empty pieces"
     }
   }
 }

@@ -38,7 +38,7 @@ NotAPermutation is Shown {
 }
 
 // Why some bytes couldn't be loaded: :not_a_save, :unknown_version(version), :cut_short,
-// :trailing_bytes or :damaged.
+// :trailing_bytes, :damaged or :stalled.
 pub type BadSave = format.BadSave
 
 // A list or a second permutation didn't have the permutation's size.
@@ -209,7 +209,8 @@ pub fn Permutation.from_bytes(bytes: [u8]) -> Permutation fails BadSave | NotAPe
 }
 
 // Like from_bytes, for a save that comes in pieces, which may be cut anywhere or be empty.
-// `next_piece` returns none when there are no more.
+// `next_piece` returns none when there are no more. If it gives more than max_empty_pieces empty
+// ones in a row, it has stalled.
 pub fn Permutation.load<E>(next_piece: fn() -> List<u8>? fails E) -> Permutation
     fails BadSave | NotAPermutation | E {
   claim if succeeds { ask_for_piece returned none }
@@ -217,10 +218,12 @@ pub fn Permutation.load<E>(next_piece: fn() -> List<u8>? fails E) -> Permutation
     if succeeds and received() == bytes { result.saved_bytes() == bytes }
   }
 
-  // However a save is cut into pieces, it loads, unless the pieces end too soon.
+  // However a save is cut into pieces, it loads, unless the pieces stall or end too soon.
   claim every saved: Permutation {
     if ask_for_piece never failed and received().is_prefix_of(saved.to_bytes()) {
-      if received().size < saved.to_bytes().size {
+      if empty_run() > max_empty_pieces {
+        fails BadSave.stalled
+      } else if received().size < saved.to_bytes().size {
         fails BadSave.cut_short and ask_for_piece returned none
       } else {
         succeeds and result.is_copy_of(saved)
@@ -233,9 +236,12 @@ pub fn Permutation.load<E>(next_piece: fn() -> List<u8>? fails E) -> Permutation
   }
 
   claim before ask_for_piece(_) { empty_run() <= max_empty_pieces }
+  claim if ask_for_piece never failed {
+    (fails BadSave.stalled) == (empty_run() > max_empty_pieces)
+  }
 
   proof saves_are_intact()
-  var loader = Loader.new()
+  var loader = Loader.new(), empty_pieces = 0
   while not loader.has_trailing_bytes {
     invariant if loader.has_trailing_bytes {
       loader.is_complete() and loader.position() < received().size
@@ -247,7 +253,16 @@ pub fn Permutation.load<E>(next_piece: fn() -> List<u8>? fails E) -> Permutation
       if received().is_prefix_of(bytes) { loader.has_read(bytes) }
     }
 
+    invariant empty_pieces == empty_run() and 0 <= empty_pieces <= max_empty_pieces
+    decreases (
+      Int(not loader.has_trailing_bytes),
+      Size.largest() - loader.position(),
+      max_empty_pieces - empty_pieces,
+    )
+
     piece = ask_for_piece(next_piece) else break
+    empty_pieces = if piece.is_empty() { empty_pieces + 1 } else { 0 }
+    if empty_pieces > max_empty_pieces { fail BadSave.stalled }
     loader.add(piece)
   }
 
