@@ -114,6 +114,18 @@ fn drop_every_item(edit rng: random.Rng) {
   verify(arranged.is_empty(), "the number of drops")
 }
 
+fn ask_the_cost_after_each_add() {
+  var order = Permutation.from_fn(10_000_000, item => (item + 1) % 10_000_000)
+  var bytes = order.memory_bytes()
+  start = Clock.monotonic()
+  for _ in 0..100_000 {
+    order.add()
+    before = replace(edit bytes, order.memory_bytes())
+    verify(bytes >= before and order.shortcut_count() == 625_000, "what's reported after an add")
+    verify(Clock.monotonic() - start < 1s, "the time for 100,000 adds and questions")
+  }
+}
+
 fn main() {
   var rng = random.new(1)
   list = shuffled(size, edit rng)
@@ -123,4 +135,5 @@ fn main() {
   add_many_and_drop_them(edit rng)
   hover_around_a_power_of_two(edit rng)
   drop_every_item(edit rng)
+  ask_the_cost_after_each_add()
 }
