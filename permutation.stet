@@ -4,6 +4,7 @@
 pub module
 
 import bitset { BitSet }
+import cost
 import ./format { Contents, Loader }
 import ./mapping { cycle_length, cycle_of, distance, is_one_to_one, walk }
 import ./packed { Packed }
@@ -604,6 +605,7 @@ pub fn Permutation.shortcut_count(self) -> Size {
   claim never panics
   claim result == range_list(0, @size()).count(position => @has_shortcut(position))
   claim on_long_cycles <= result * @spacing() <= 2 * on_long_cycles
+  claim cost.steps() <= 10
 
   proof shortcuts.bounds_count(@shortcuts, @destinations)
   @shortcuts.count()
@@ -631,6 +633,8 @@ pub proof fn swaps_at_most_double_the_shortcuts(swapped: Permutation, fresh: Per
 // About how much the mapping and its shortcuts take, with the room that dropped items have left. It
 // leaves out the allocator's spare room.
 pub fn Permutation.memory_bytes(self) -> Int {
+  claim cost.steps() <= 10
+
   packed.bytes_for(@room, @destinations.width) + @shortcuts.memory_bytes(@room)
 }
 

@@ -379,6 +379,41 @@ test "dropped items' room is reported until it's trimmed" {
   expect_fresh(order, counting(5), 16)
 }
 
+// Works out both reports afresh from the marks in a save. `room` is the largest size since a trim.
+fn expect_reports(order: Permutation, room: Int) {
+  bytes = order.to_bytes()
+  marks = bytes[..bytes.size - 8].last_items(order.size().ceil_div(64) * 8)
+  counts = marks.chunks(256).map(block => block.sum(byte => byte.count_ones()))
+  width = u64(max(room - 1, 0)).bit_width()
+  expect order.shortcut_count() == counts.sum()
+  expect order.memory_bytes()
+    == (counts + [room]).sum(count => count * width / 64 * 8 + 16) + room.ceil_div(2048) * 296
+}
+
+type Event = swaps | adds | drops | trim | compose | reload
+
+test "the reported memory and number of shortcuts are right after a drawn history" {
+  set_time_limit(120s)
+  spacing = each(1, 3, 16)
+  var rng = random.new(u64(spacing)), room = each(0, 2040, 4100)
+  var order = Permutation.from_list(shuffled(room, edit rng), spacing)
+  for _ in 0..30 {
+    event = Event.all[rng.below(Event.all.size)]
+    size = order.size()
+    match event {
+      :swaps => for _ in 0..min(size, 100) { order.swap(rng.below(size), rng.below(size)) }
+      :adds => for _ in 0..rng.below(300) { order.add() }
+      :drops => for _ in 0..rng.below(300) { order.drop() }
+      :trim => order.trim()
+      :compose => order = order.then(order)
+      :reload => order = Permutation.from_bytes(order.to_bytes())
+    }
+
+    room = if event is :swaps | :adds | :drops { max(room, order.size()) } else { order.size() }
+    expect_reports(order, room)
+  }
+}
+
 fn drop_and_add_cheaply(edit order: Permutation) {
   require order.size() == order.room == 2049
   tested claim Packed.get.calls.size <= 9 * ((old order).spacing() + 1)
