@@ -28,6 +28,8 @@ None.
 12. Building, composing and dropping stay within the memory that's documented for them, whatever the
     reordering and its history.
 13. Loading ends whenever my source's bytes do, even if it then gives empty pieces for ever.
+14. The reported memory and number of shortcuts are right after any swaps, adds, drops, compositions
+    and loads.
 
 ## Other rules that a user would notice
 - A refusal names the first position that appears for a second time, or else the lowest that's missing.

@@ -14,19 +14,24 @@ const block_size = 2048
 const block_header_bytes = 40
 
 // Each block has the values of its own keys, in order, so an edit only moves its neighbors.
-pub type SparseMap { pub readonly keys: RankedSet, blocks: List<Packed>, width: Width }
+pub type SparseMap {
+  pub readonly keys: RankedSet,
+  blocks: List<Packed>,
+  width: Width,
+  key_count: Size,
+  value_bytes: Size,
+}
   claim has_a_slot_for_each_key(@keys, @blocks)
   claim @keys.limit <= 1 << @width and every block in @blocks { block.width == @width }
+  claim @key_count == @keys.held_in(0, @keys.limit)
+  claim @value_bytes == @blocks.sum(block => block.memory_bytes())
 
 // Returns an empty map, for keys and values that are below `limit`.
 pub fn SparseMap.new(limit: Count) -> SparseMap {
   claim never panics
   claim result.keys.limit == limit and every key in 0..limit { not result.holds(key) }
 
-  (keys, width) = (RankedSet.new(limit), packed.width_below(limit))
-  blocks = List.filled(limit.ceil_div(block_size), Packed.zeros(0, width))
-
-  SparseMap { keys, blocks, width }
+  SparseMap.zeros(RankedSet.new(limit))
 }
 
 // Returns a map in which each of these keys has the value 0. Each block is made at its full size.
@@ -40,7 +45,8 @@ pub fn SparseMap.zeros(take keys: RankedSet) -> SparseMap {
     Packed.zeros(keys.count_in(block * block_size, end), width)
   })
 
-  SparseMap { keys, blocks, width }
+  (key_count, value_bytes) = (keys.count_in(0, keys.limit), bytes_in(blocks))
+  SparseMap { keys, blocks, width, key_count, value_bytes }
 }
 
 // What claims say in place of `has`.
@@ -93,8 +99,13 @@ pub fn SparseMap.put(edit self, key: Size, value: Size) {
   if @has(key) {
     @blocks[key / block_size].set(index, value)
   } else {
-    @blocks[key / block_size].insert(index, value)
+    proof bytes_are_bounded(@blocks)
+    edit block = @blocks[key / block_size]
+    before = block.memory_bytes()
+    block.insert(index, value)
+    @value_bytes += block.memory_bytes() - before
     @keys.toggle(key)
+    @key_count += 1
     proof slots_after_toggle(@keys, old @keys, key)
   }
 }
@@ -109,8 +120,12 @@ pub fn SparseMap.remove(edit self, key: Size) {
   if not @has(key) { return }
   proof slots_are_in_order(@keys, key)
   index = @index_in_block(key)
-  @blocks[key / block_size].remove(index)
+  edit block = @blocks[key / block_size]
+  before = block.memory_bytes()
+  block.remove(index)
+  @value_bytes -= before - block.memory_bytes()
   @keys.toggle(key)
+  @key_count -= 1
   proof slots_after_toggle(@keys, old @keys, key)
 }
 
@@ -121,12 +136,14 @@ pub fn SparseMap.grow(edit self) {
   claim @keys.limit == old @keys.limit + 1 and not @holds(old @keys.limit)
   claim @is_same_below(old self, old @keys.limit)
 
-  if @keys.limit == 1 << @width {
-    @width += 1
-    for edit block in @blocks { block.widen(@width) }
+  if @keys.limit == 1 << @width { @widen() }
+  proof bytes_are_bounded(@blocks)
+  if @keys.limit % block_size == 0 {
+    empty = Packed.zeros(0, @width)
+    @value_bytes += empty.memory_bytes()
+    @blocks.push(empty)
   }
 
-  if @keys.limit % block_size == 0 { @blocks.push(Packed.zeros(0, @width)) }
   @keys.grow()
   proof slots_ignore_an_absent_last_key(@keys, old @keys)
 }
@@ -141,7 +158,10 @@ pub fn SparseMap.shrink(edit self) {
   spec longer = @keys
   @keys.shrink()
   proof slots_ignore_an_absent_last_key(longer, @keys)
-  @blocks.truncate(@keys.limit.ceil_div(block_size))
+  if @keys.limit % block_size == 0 {
+    empty = @blocks.remove(@blocks.size - 1)
+    @value_bytes -= empty.memory_bytes()
+  }
 }
 
 // Gives back what `shrink` has kept.
@@ -153,7 +173,7 @@ pub fn SparseMap.trim(edit self) {
   width = packed.width_below(@keys.limit)
   proof blocks_fit_their_values(self, width)
   for edit block in @blocks { block = block.repacked(width) }
-  @width = width
+  (@width, @value_bytes) = (width, bytes_in(@blocks))
   @blocks.shrink_to_fit()
   @keys.trim()
   prove every i, block in @blocks { block.is_same_as((old @blocks)[i]) }
@@ -162,13 +182,25 @@ pub fn SparseMap.trim(edit self) {
 pub fn SparseMap.count(self) -> Size {
   claim result == range_list(0, @keys.limit).count(key => @holds(key))
 
-  @keys.count_in(0, @keys.limit)
+  @key_count
 }
 
 // `room` is the highest limit that it has had since it was made or last trimmed.
 pub fn SparseMap.memory_bytes(self, room: Count) -> Int {
-  room.ceil_div(block_size) * (block_size / 8 + block_header_bytes)
-    + @blocks.sum(block => block.memory_bytes())
+  room.ceil_div(block_size) * (block_size / 8 + block_header_bytes) + @value_bytes
+}
+
+// Gives each value one more bit.
+fn SparseMap.widen(edit self) {
+  require @width < 48
+  claim never panics
+  claim @width == old @width + 1 and identical(@keys, old @keys)
+  claim @is_same_below(old self, @keys.limit)
+
+  @width += 1
+  for edit block in @blocks { block.widen(@width) }
+  @value_bytes = bytes_in(@blocks)
+  prove every i, block in @blocks { block.is_same_as((old @blocks)[i]) }
 }
 
 fn SparseMap.index_in_block(self, key: Size) -> Int {
@@ -176,4 +208,13 @@ fn SparseMap.index_in_block(self, key: Size) -> Int {
   claim result == slot(@keys, key)
 
   @keys.count_in(key / block_size * block_size, key)
+}
+
+fn bytes_in(blocks: [Packed]) -> Size {
+  proved require are_bounded(blocks)
+  claim never panics
+  claim result == blocks.sum(block => block.memory_bytes())
+
+  proof bytes_are_bounded(blocks)
+  blocks.sum(block => block.memory_bytes())
 }

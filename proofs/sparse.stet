@@ -91,3 +91,15 @@ proof fn first_slots_fit(map: SparseMap, width: Width, block: Int, end: Int) {
     }
   }
 }
+
+spec fn are_bounded(blocks: [Packed]) -> Bool {
+  blocks.size <= packed.max_count / block_size
+    and every block in blocks { block.size <= block_size }
+}
+
+// So their total can't overflow.
+proof fn bytes_are_bounded(blocks: [Packed]) {
+  require are_bounded(blocks)
+  claim every block in blocks { block.memory_bytes() <= block_size * 8 }
+  claim blocks.sum(block => block.memory_bytes()) <= blocks.size * block_size * 8
+}
