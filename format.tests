@@ -112,6 +112,12 @@ test "every permutation of up to five items comes back as it was" {
   }
 }
 
+test "a save with the largest spacing loads, and keeps that spacing" {
+  bytes = Permutation.from_list([2, 0, 1, 3], 1 << 56).to_bytes()
+  loaded = each(Permutation.from_bytes(bytes), load_in_pieces(bytes, [5]))
+  expect (loaded.to_list(), loaded.spacing(), loaded.shortcut_count()) == ([2, 0, 1, 3], 1 << 56, 0)
+}
+
 test "a loaded permutation can be swapped, apart from the saved one" {
   original = Permutation.from_list(rotation(100))
   var loaded = Permutation.from_bytes(original.to_bytes())
