@@ -4,10 +4,18 @@
 import io
 import ../permutation { BadSave, Permutation }
 
+// The most steps that this program is willing to wait for a lookup.
+const max_spacing = 64
+
 // The file keeps its old contents unless the whole save is written.
 fn save_to_file(order: Permutation, path: Path) { io.save_with(path, add => order.save(add)) }
 
 fn load_from_file(path: Path) -> Permutation {
+  // Whoever wrote the file, no lookup is slow.
+  claim if succeeds {
+    every position in 0..result.size() { result.backward_steps(position) <= max_spacing }
+  }
+
   var file = io.reader(path)
   Permutation.load(() => file.next())
 }
