@@ -186,7 +186,8 @@ pub fn Permutation.identity(size: Count, spacing: Spacing = default_spacing) -> 
 }
 
 // Loads what to_bytes or `save` made, with its shortcuts where they were. It checks everything, so
-// the bytes needn't be trusted.
+// the bytes needn't be trusted. But a save chooses its spacing, and so how slow a lookup can be, so
+// check spacing() if it came from a stranger.
 pub fn Permutation.from_bytes(bytes: [u8]) -> Permutation fails BadSave | NotAPermutation {
   claim never panics
   claim terminates

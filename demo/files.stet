@@ -7,6 +7,8 @@ import ../permutation { BadSave, Permutation }
 // The most steps that this program is willing to wait for a lookup.
 const max_spacing = 64
 
+data SpacingTooWide { spacing: Int }
+
 // The file keeps its old contents unless the whole save is written.
 fn save_to_file(order: Permutation, path: Path) { io.save_with(path, add => order.save(add)) }
 
@@ -17,7 +19,9 @@ fn load_from_file(path: Path) -> Permutation {
   }
 
   var file = io.reader(path)
-  Permutation.load(() => file.next())
+  loaded = Permutation.load(() => file.next())
+  if loaded.spacing() > max_spacing { fail SpacingTooWide { spacing: loaded.spacing() } }
+  loaded
 }
 
 fn main() {

@@ -18,6 +18,8 @@ test "the demo saves to a file, and loads it again" {
 }
 
 test "the demo doesn't take a save whose spacing would make its lookups slow" {
+  save_to_file(Permutation.from_list([2, 0, 1, 3], 64), "order.perm")
+  expect load_from_file("order.perm").spacing() == 64
   save_to_file(Permutation.from_list([2, 0, 1, 3], each(65, 1 << 56)), "order.perm")
-  expect load_from_file("order.perm") fails _
+  expect load_from_file("order.perm") fails SpacingTooWide { .. }
 }
