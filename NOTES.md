@@ -42,6 +42,8 @@ None.
 - Swaps and drops can leave shortcuts in other places than a new permutation would have them, and drops
   can leave spare room. So two that are equal may differ in `shortcut_count`, `backward_steps` and
   `memory_bytes`.
+- `memory_bytes` counts the room that drops have left, but not the 32nd that adds may have reserved
+  ahead. If drops have left none, `trim` does nothing and borrows nothing.
 - A save has no spare room, so a loaded permutation may report less memory than the saved one did.
 - A save's shortcuts can be anywhere that FORMAT.md's rule allows, and loading never moves or adds
   one. Shortcuts that are too close together are damage, just as those that are too far apart are.

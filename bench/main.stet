@@ -49,13 +49,13 @@ fn time_saving_and_loading(order: Permutation) {
   )
 }
 
-// The size goes up by a quarter, and comes down again, which gives room back. Then shuffled items
-// go.
+// The size goes up by a quarter, and comes down again and is trimmed. Then shuffled items go.
 fn time_adding_and_dropping(edit order: Permutation) {
   count = order.size().ceil_div(4)
   time_each("add", count, () => { order.add() })
   time_each("drop added", count, () => { order.drop() })
   _ = timed("to_bytes", order.size(), "item", () => order.to_bytes())
+  timed("trim", order.size(), "item", () => order.trim())
   time_each("drop", min(count, lookups), () => { order.drop() })
   print_memory(order)
 }
