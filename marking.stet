@@ -16,7 +16,6 @@ fn Shortcuts.mark_and_link(next: Packed, spacing: Spacing) -> Shortcuts {
   spec unlinked = shortcuts
   proof new_marks_are_well_placed(unlinked, next)
   if not shortcuts.link_all(next, edit served) { panic("each marked gap has a legal length") }
-  proof gaps_are_alike(shortcuts, next, unlinked, next)
   proof linked_is_legal(shortcuts, unlinked, next)
   shortcuts
 }
@@ -31,6 +30,8 @@ fn mark_each_cycle(next: Packed, spacing: Spacing) -> RankedSet {
   proof mapping.cycles_start_lowest(next)
   for start in 0..next.size {
     invariant tour.is_for(next) and tour.has_cycles_below(next, start)
+
+    // Just the cycles that the tour has been around are marked.
     invariant has_marks_below(marks, next, spacing, start)
 
     if not tour.has_passed(start) { mark_cycle(edit marks, next, spacing, start, edit tour) }

@@ -200,7 +200,6 @@ fn SparseMap.widen(edit self) {
   @width += 1
   for edit block in @blocks { block.widen(@width) }
   @value_bytes = bytes_in(@blocks)
-  prove every i, block in @blocks { block.is_same_as((old @blocks)[i]) }
 }
 
 fn SparseMap.index_in_block(self, key: Size) -> Int {
@@ -215,6 +214,5 @@ fn bytes_in(blocks: [Packed]) -> Size {
   claim never panics
   claim result == blocks.sum(block => block.memory_bytes())
 
-  proof bytes_are_bounded(blocks)
   blocks.sum(block => block.memory_bytes())
 }

@@ -123,7 +123,6 @@ proof fn new_gap_is_good(layout: Shortcuts, next: Packed, position: Int) {
   mapping.cycle_has_one_length(next, start, position)
   mapping.walk_comes_back(next, start)
   mapping.next_step(next, start, 0)
-  marks_lowest(length, layout.spacing)
   finds_next_mark(steps, length, layout.spacing)
   reaches_stop(layout, next, position)
   prove layout.holds(walk(next, position, gap)) by {
@@ -150,7 +149,6 @@ proof fn new_marks_are_well_placed(layout: Shortcuts, next: Packed) {
   mapping.cycles_start_lowest(next)
   prove every position in 0..next.size { layout.is_served(next, position) } by {
     start = cycle_of(next, position)
-    mapping.walk_comes_back(next, start)
     mapping.next_step(next, start, 0)
     mapping.cycle_has_one_length(next, start, position)
     marks_lowest(cycle_length(next, start), layout.spacing)
