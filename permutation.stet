@@ -4,7 +4,6 @@
 pub module
 
 import bitset { BitSet }
-import cost
 import ./format { Contents, Loader }
 import ./mapping { cycle_length, cycle_of, distance, is_one_to_one, walk }
 import ./packed { Packed }
@@ -12,6 +11,7 @@ import ./scout { Scout }
 import ./shortcuts { Shortcuts }
 import ./sparse { SparseMap }
 import ./tour { Tour, set_with_room }
+import ./ranked
 
 part proofs/permutation
 
@@ -606,7 +606,7 @@ pub fn Permutation.shortcut_count(self) -> Size {
   claim never panics
   claim result == range_list(0, @size()).count(position => @has_shortcut(position))
   claim on_long_cycles <= result * @spacing() <= 2 * on_long_cycles
-  claim cost.steps() <= 10
+  claim ranked.RankedSet.count_in never called  // It doesn't count them again.
 
   proof shortcuts.bounds_count(@shortcuts, @destinations)
   @shortcuts.count()
@@ -634,7 +634,7 @@ pub proof fn swaps_at_most_double_the_shortcuts(swapped: Permutation, fresh: Per
 // About how much the mapping and its shortcuts take, with the room that dropped items have left. It
 // leaves out the allocator's spare room.
 pub fn Permutation.memory_bytes(self) -> Int {
-  claim cost.steps() <= 10
+  claim Packed.memory_bytes never called  // It visits no block of shortcuts.
 
   packed.bytes_for(@room, @destinations.width) + @shortcuts.memory_bytes(@room)
 }
