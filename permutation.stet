@@ -7,11 +7,11 @@ import bitset { BitSet }
 import ./format { Contents, Loader }
 import ./mapping { cycle_length, cycle_of, distance, is_one_to_one, walk }
 import ./packed { Packed }
+import ./ranked { RankedSet }
 import ./scout { Scout }
 import ./shortcuts { Shortcuts }
 import ./sparse { SparseMap }
 import ./tour { Tour, set_with_room }
-import ./ranked
 
 part proofs/permutation
 
@@ -606,7 +606,7 @@ pub fn Permutation.shortcut_count(self) -> Size {
   claim never panics
   claim result == range_list(0, @size()).count(position => @has_shortcut(position))
   claim on_long_cycles <= result * @spacing() <= 2 * on_long_cycles
-  claim ranked.RankedSet.count_in never called  // It doesn't count them again.
+  claim RankedSet.count_in never called  // It doesn't count them again.
 
   proof shortcuts.bounds_count(@shortcuts, @destinations)
   @shortcuts.count()
