@@ -307,3 +307,26 @@ test "a million empty pieces in a row are allowed, and any bytes restart the cou
   expect verdict_after(pauses) == ("[2, 0, 1, 3]", 3_000_003)
   expect verdict_after(pauses[2..]) == (cut_short, 1_000_001)
 }
+
+test "a stall hides a repeated position, but not a wrong checksum or a byte after the save" {
+  set_time_limit(120s)
+  bytes = save_by_hand([0, 2, 2], 16, [])
+  var wrong_checksum = copy bytes
+  wrong_checksum[bytes.size - 8] ^= 1
+  expect verdict_after([Pause { empty_pieces: 0, piece: bytes }, for_ever]) == (stalled, 1_000_002)
+  expect verdict_after([Pause { empty_pieces: 0, piece: wrong_checksum }, for_ever]) == (damaged, 1)
+  expect verdict_after([Pause { empty_pieces: 0, piece: bytes + [0] }, for_ever])
+    == ("position 2 is repeated", 1)
+}
+
+test "loading passes on a failure that follows a whole save and a million empty pieces" {
+  set_time_limit(120s)
+  var requests = 0
+  expect Permutation.load(() => {
+    requests += 1
+    if requests > 1_000_001 { fail DiskFailed {} }
+    if requests == 1 { Permutation.from_list([2, 0, 1, 3]).to_bytes() } else { [] }
+  }) fails DiskFailed {}
+
+  expect requests == 1_000_002
+}

@@ -60,6 +60,20 @@ test "from_fn asks for each item once, in order" {
   expect asked == [0, 1, 2, 3] and order.to_list() == [3, 2, 1, 0]
 }
 
+test "from_fn stops asking at a repeated position, but not at one that's out of range" {
+  (answers, count, refusal) = each(
+    ([1, 0, 1, 9, 4], 3, NotAPermutation.repeated(1)),
+    ([1, 9, 0, 4, 3], 5, NotAPermutation.missing(2)),
+  )
+  var asked = List<Int>()
+  expect Permutation.from_fn(5, item => {
+    asked.push(item)
+    answers[item]
+  }) fails refusal
+
+  expect asked == counting(count)
+}
+
 data ReadFailed {}
 
 test "from_fn passes on its source's failure" {
@@ -120,6 +134,13 @@ test "a lookup walks one gap, or the whole of a short cycle" {
   expect Permutation.from_list(rotation(40), 8).backward_steps(each(0..40)) == 8
   expect Permutation.from_list(rotation(5), 8).backward_steps(3) == 5
   expect Permutation.from_list(rotation(200), 100).backward_steps(3) == 100
+}
+
+test "a long cycle's last gaps are laid alike on both sides of 128 full gaps" {
+  (size, count, steps) = each((2047, 128, (15, 15)), (2048, 128, (16, 16)), (2049, 129, (9, 8)))
+  order = Permutation.from_list(rotation(size))
+  expect order.shortcut_count() == count
+  expect (order.backward_steps(0), order.backward_steps(2040)) == steps
 }
 
 test "the largest spacing means no shortcuts" {
@@ -379,6 +400,37 @@ test "dropped items' room is reported until it's trimmed" {
   expect_fresh(order, counting(5), 16)
 }
 
+test "trimming a copy leaves the original's room, which later adds use again" {
+  var order = Permutation.identity(5000)
+  expect order.memory_bytes() == 9072
+  for _ in 0..4990 { order.drop() }
+  var trimmed = copy order
+  trimmed.trim()
+  expect trimmed == order and order.memory_bytes() == 9040 and trimmed.memory_bytes() == 328
+
+  for _ in 0..4990 { order.add() }
+  expect order.memory_bytes() == 9072
+  order.trim()
+  expect order.memory_bytes() == 9072
+}
+
+test "kept room makes no difference to composing or rearranging" {
+  var untrimmed = Permutation.from_list([2, 0, 1, 3], 2)
+  for _ in 0..100 { untrimmed.add() }
+  for _ in 0..100 { untrimmed.drop() }
+  turn = Permutation.from_list([1, 2, 3, 0], 3)
+  (composed, fresh) = each(
+    (untrimmed.then(turn), Permutation.from_list([3, 1, 2, 0], 2)),
+    (turn.then(untrimmed), Permutation.from_list([0, 1, 3, 2], 3)),
+  )
+  expect composed == fresh and composed.spacing() == fresh.spacing()
+  expect composed.to_bytes() == fresh.to_bytes() and composed.memory_bytes() == fresh.memory_bytes()
+
+  var letters: List<Text> = ["a", "b", "c", "d"]
+  untrimmed.undo(edit letters)
+  expect letters == ["c", "a", "b", "d"]
+}
+
 // Works out both reports afresh from the marks in a save. `room` is the largest size since a trim.
 fn expect_reports(order: Permutation, room: Int) {
   bytes = order.to_bytes()
@@ -452,6 +504,12 @@ test "different sizes don't compose" {
     expected: 3,
     actual: 4,
   }
+}
+
+test "a wrong size is worded in the singular for one item" {
+  (one, two) = (Permutation.identity(1), Permutation.identity(2))
+  answer = ("{one.then(two).to_list()}") catch problem { "{problem}" }
+  expect answer == "expected 1 item, but got 2"
 }
 
 expect "{WrongSize { expected: 3, actual: 4 }}" == "expected 3 items, but got 4"
