@@ -13,6 +13,8 @@ import ./shortcuts { Shortcuts }
 import ./sparse { SparseMap }
 import ./tour { Tour, set_with_room }
 
+part permutation/rearranging
+part permutation/cycles
 part permutation/saving
 part permutation/laws
 part proofs/permutation
@@ -310,204 +312,6 @@ pub fn Permutation.then(self, second: Permutation) -> Permutation fails WrongSiz
   with_shortcuts(destinations, @spacing())
 }
 
-// Rearranges a list in place, so that the item at i ends up at forward(i). No item is copied, and
-// it needs about two bits of scratch space for each.
-pub fn Permutation.apply<T: Any>(self, edit items: [T]) fails WrongSize {
-  claim never panics
-  claim terminates
-  claim fails == (items.size != @size())
-  claim if fails { identical(items, old items) }
-  claim if succeeds {
-    every item in 0..@size() { identical(items[@forward(item)], (old items)[item]) }
-  }
-
-  @check_size(items.size)
-  var moved = set_with_room(@size()), scout = Scout.new(@destinations)
-  for start in 0..@size() {
-    invariant has_whole_cycles(moved, @destinations, start)
-    invariant every i in 0..@size() {
-      identical(items[if moved.has(i) { @destinations.at(i) } else { i }], (old items)[i])
-    }
-
-    if moved.has(start) { continue }
-
-    // Each item in turn waits at `start`, and is swapped from there to its destination.
-    var item: Size = start
-    loop {
-      invariant has_cycle_up_to(moved, @destinations, start, item)
-      invariant identical(items[start], (old items)[item])
-      invariant every i in 0..@size() {
-        i == item
-          or identical(items[if moved.has(i) { @destinations.at(i) } else { i }], (old items)[i])
-      }
-
-      decreases @size() - distance(@destinations, start, item)
-
-      proof mapping.gets_further(@destinations, start, item)
-      moved.add(item)
-      scout.pass(@destinations, item)
-      item = @forward(item)
-      if item == start { break }
-      items.swap(start, item)
-    }
-  }
-}
-
-// The opposite of apply: the item at forward(i) ends up at i.
-pub fn Permutation.undo<T: Any>(self, edit items: [T]) fails WrongSize {
-  claim never panics
-  claim terminates
-  claim fails == (items.size != @size())
-  claim if fails { identical(items, old items) }
-  claim if succeeds {
-    every item in 0..@size() { identical(items[item], (old items)[@forward(item)]) }
-  }
-
-  @check_size(items.size)
-  var filled = set_with_room(@size()), scout = Scout.new(@destinations)
-  for start in 0..@size() {
-    invariant has_whole_cycles(filled, @destinations, start)
-    invariant every i in 0..@size() {
-      identical(items[i], (old items)[if filled.has(i) { @destinations.at(i) } else { i }])
-    }
-
-    if filled.has(start) { continue }
-
-    // The item from `start` is passed along the cycle, and each of the others moves back past it.
-    var at: Size = start
-    loop {
-      invariant has_cycle_up_to(filled, @destinations, start, at)
-      invariant identical(items[at], (old items)[start])
-      invariant every i in 0..@size() {
-        i == at
-          or identical(items[i], (old items)[if filled.has(i) { @destinations.at(i) } else { i }])
-      }
-
-      decreases @size() - distance(@destinations, start, at)
-
-      proof mapping.gets_further(@destinations, start, at)
-      filled.add(at)
-      scout.pass(@destinations, at)
-      following = @forward(at)
-      if following == start { break }
-      items.swap(at, following)
-      at = following
-    }
-  }
-}
-
-// The positions that the mapping leads through from `start`, until it comes back there.
-pub fn Permutation.cycle_from(self, start: Int) -> List<Int> {
-  require 0 <= start < @size()
-  claim never panics
-  claim terminates
-  claim result.size > 0 and result[0] == start
-  claim every i, position in result { 0 <= position < @size() and (i == 0 or position != start) }
-  claim every i in 1..result.size { @forward(result[i - 1]) == result[i] }
-  claim @forward(result[result.size - 1]) == start
-
-  var cycle: List<Int> = [start], at = @forward(start)
-  proof mapping.walk_comes_back(@destinations, start)
-  while at != start {
-    invariant 1 <= cycle.size <= cycle_length(@destinations, start)
-    invariant at == walk(@destinations, start, cycle.size)
-    decreases cycle_length(@destinations, start) - cycle.size
-
-    cycle.push(at)
-    at = @forward(at)
-  }
-
-  cycle
-}
-
-// Every cycle, including those of one item. Each starts at its lowest position, and they're in
-// order of those. That takes at least 64 bits for each item, which each_cycle avoids.
-pub fn Permutation.cycles(self) -> List<List<Int>> {
-  claim never panics
-  claim terminates
-  claim every position in 0..@size() { result.sum(cycle => cycle.count_of(position)) == 1 }
-  claim every cycle in result { @is_cycle_from_lowest(cycle) }
-  claim every i in 1..result.size {
-    result[i - 1].first() is some(a) and result[i].first() is some(b) and a < b
-  }
-
-  var cycles = List<List<Int>>(), tour = Tour.new(@destinations)
-  proof mapping.cycles_start_lowest(@destinations)
-  for start in 0..@size() {
-    invariant tour.has_cycles_below(@destinations, start)
-    invariant every position in 0..@size() {
-      cycles.sum(cycle => cycle.count_of(position))
-        == Int(cycle_of(@destinations, position) < start)
-    }
-
-    invariant every cycle in cycles {
-      @is_cycle_from_lowest(cycle) and cycle.size > 0 and cycle[0] < start
-    }
-
-    if tour.has_passed(start) { continue }
-    var cycle = List<Int>()
-    _ = tour.go_around(@destinations, start, (steps, position) => {
-      // The list is the walk so far.
-      invariant cycle.size == steps
-        and every i, earlier in cycle { earlier == walk(@destinations, start, i) }
-
-      cycle.push(position)
-    })
-
-    proof lap_is_a_cycle(self, start, cycle)
-    cycles.push(cycle)
-  }
-
-  cycles
-}
-
-// Each position leads to the next, and the last leads back to the first, which is the lowest.
-pub spec fn Permutation.is_cycle_from_lowest(self, cycle: [Int]) -> Bool {
-  opaque
-
-  cycle.size > 0
-    and (every position in cycle { 0 <= position < @size() })
-    and (every i in 1..cycle.size { @forward(cycle[i - 1]) == cycle[i] and cycle[0] < cycle[i] })
-    and @forward(cycle[cycle.size - 1]) == cycle[0]
-}
-
-// The lowest position that the mapping leads to from this one, in any number of steps.
-pub spec fn Permutation.cycle_start(self, position: Int) -> Int {
-  cycle_of(@destinations, position)
-}
-
-// The fewest steps that bring a position back to itself.
-pub spec fn Permutation.cycle_length(self, position: Int) -> Int {
-  cycle_length(@destinations, position)
-}
-
-// Calls `visit` with each cycle's lowest position and its length, lowest first, until it fails. It
-// needs about two bits of scratch space for each item.
-pub fn Permutation.each_cycle<E>(self, visit: fn(Size, Size) fails E) fails E {
-  claim before report_cycle(start, length, _) {
-    start < @size() and start == @cycle_start(start) and length == @cycle_length(start)
-  }
-
-  claim before report_cycle(start, _, _) {
-    every report_cycle(earlier, _, _) returned _ { earlier < start }
-  }
-
-  claim if succeeds {
-    every start in 0..@size() {
-      start != @cycle_start(start) or report_cycle(start, _, _) returned _
-    }
-  }
-
-  var tour = Tour.new(@destinations)
-  proof mapping.cycles_start_lowest(@destinations)
-  for start in 0..@size() {
-    invariant tour.has_cycles_below(@destinations, start)
-
-    if tour.has_passed(start) { continue }
-    report_cycle(start, tour.go_around(@destinations, start, (_, _) => {}), visit)
-  }
-}
-
 pub fn Permutation.shortcut_count(self) -> Size {
   spec on_long_cycles =
     range_list(0, @size()).count(position => @cycle_length(position) >= @spacing())
@@ -543,11 +347,6 @@ pub fn Permutation.to_list(self) -> List<Int> {
 pub spec fn Permutation.is_copy_of(self, other: Permutation) -> Bool {
   @destinations.is_same_as(other.destinations)
     and @shortcuts.matches(other.spacing(), other.shortcuts.previous.keys)
-}
-
-// each_cycle calls its closure through this, so that its claims can name those calls.
-inline fn report_cycle<E>(start: Size, length: Size, visit: fn(Size, Size) fails E) fails E {
-  visit(start, length)
 }
 
 fn Permutation.check_size(self, size: Size) {
@@ -631,23 +430,4 @@ fn lowest_absent(set: BitSet) -> Size {
   var number: Size = 0
   while set.has(number) { number += 1 }
   number
-}
-
-// The set has all of each cycle or none of it, and has every position below `start`.
-spec fn has_whole_cycles(set: BitSet, destinations: Packed, start: Int) -> Bool {
-  (every i in 0..start { set.has(i) })
-    and every i in 0..destinations.size { set.has(i) == set.has(destinations.at(i)) }
-}
-
-// The same, except that it has the cycle of `start` only up to just before `at`.
-spec fn has_cycle_up_to(set: BitSet, destinations: Packed, start: Int, at: Int) -> Bool {
-  at < destinations.size
-    and not set.has(at)
-    and (at == start or set.has(start))
-    and (every i in 0..start { set.has(i) })
-    and every i in 0..destinations.size {
-      set.has(i)
-        == (destinations.at(i) != start
-          and (destinations.at(i) == at or set.has(destinations.at(i))))
-    }
 }
