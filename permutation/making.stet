@@ -52,52 +52,20 @@ pub fn Permutation.from_fn<E>(
   }
 
   var destinations = Packed.zeros(size, packed.width_below(size))
-  var seen = set_with_room(size), has_stray = false
-  spec var placed = List<Int>()
+  var checklist = Checklist.new(size)
   for item in 0..size {
     invariant destinations.size == size and size <= 1 << destinations.width
-    invariant every position in 0..size { seen.has(position) == placed.has(position) }
-    invariant not seen.has(size)
-    invariant if has_stray { placed.size < item } else { placed.size == item }
-    invariant if not has_stray {
-      every a in 0..item {
-        destinations.at(a) < size
-          and seen.has(destinations.at(a))
-          and every b in 0..a { destinations.at(a) != destinations.at(b) }
-      }
-    }
-
-    invariant if not has_stray {
-      every earlier in 0..item { destinations.at(earlier) == destination_of(earlier) }
-    }
-
-    invariant every position in 0..size {
-      seen.has(position) == any earlier in 0..item { destination_of(earlier) == position }
+    invariant checklist.size == size and checklist.given.size == item
+    invariant every earlier in 0..item { checklist.given[earlier] == destination_of(earlier) }
+    invariant if not checklist.has_stray {
+      every earlier in 0..item { destinations.at(earlier) == checklist.given[earlier] }
     }
 
     position = destination_of(item)
-    if not (0 <= position < size) {
-      has_stray = true
-      continue
-    }
-
-    if not seen.add(position) { fail NotAPermutation.repeated(position) }
-    destinations.set(item, position)
-    spec placed = placed + [position]
+    if checklist.tick(position) { destinations.set(item, position) }
   }
 
-  // An entry that's out of range leaves too few to fill every position.
-  if has_stray {
-    absent = lowest_absent(seen)
-    prove absent < size by {
-      if absent >= size {
-        pigeonhole(range_list(0, size), position => position, placed)
-      }
-    }
-
-    fail NotAPermutation.missing(absent)
-  }
-
+  checklist.finish()
   with_shortcuts(destinations, spacing)
 }
 

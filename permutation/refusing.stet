@@ -14,72 +14,59 @@ NotAPermutation is Shown {
   }
 }
 
-// Refuses what from_fn would. Calling that would pack a second table.
-fn check_positions(destinations: Packed) fails NotAPermutation {
-  spec size = destinations.size
-
-  claim never panics
-  claim terminates
-  claim succeeds == is_one_to_one(destinations)
-  claim if fails :missing(position) {
-    position < size and every item in 0..size { destinations.at(item) != position }
+// Is given each item's destination in turn, and refuses them unless they have each position below
+// `size` exactly once. A stray is a destination that's out of that range.
+type Checklist {
+  size: Count,
+  seen: BitSet,
+  has_stray: Bool = false,
+  given: ProofOnly<List<Int>> = proof_only([]),
+}
+  claim every position in 0..@size { @seen.has(position) == @given.has(position) }
+  claim @has_stray == any position in @given { not (0 <= position < @size) }
+  claim @has_stray or every a, position in @given {
+    every b in 0..a { @given[b] != position }
   }
 
-  claim if fails :repeated(position) {
-    position < size and any second in 0..size {
-      destinations.at(second) == position
-        and any first in 0..second { destinations.at(first) == position }
-    }
-  }
+inline fn Checklist.new(size: Count) -> Checklist {
+  claim result.size == size and result.given.size == 0
 
-  var seen = set_with_room(destinations.size), has_stray = false
-  spec var placed = List<Int>()
-  for item in 0..destinations.size {
-    invariant every position in 0..size { seen.has(position) == placed.has(position) }
-    invariant if has_stray {
-      placed.size < item and not is_one_to_one(destinations)
-    } else {
-      placed.size == item
-    }
-
-    invariant if not has_stray {
-      every a in 0..item {
-        destinations.at(a) < size
-          and seen.has(destinations.at(a))
-          and every b in 0..a { destinations.at(a) != destinations.at(b) }
-      }
-    }
-
-    invariant every position in 0..size {
-      seen.has(position) == any earlier in 0..item { destinations.at(earlier) == position }
-    }
-
-    position = destinations.get(item)
-    if position >= destinations.size {
-      has_stray = true
-      continue
-    }
-
-    if not seen.add(position) { fail :repeated(position) }
-    spec placed = placed + [position]
-  }
-
-  if has_stray {
-    absent = lowest_absent(seen)
-    prove absent < size by {
-      if absent >= size {
-        pigeonhole(range_list(0, size), position => position, placed)
-      }
-    }
-
-    fail :missing(absent)
-  }
+  Checklist { size, seen: set_with_room(size) }
 }
 
-fn lowest_absent(set: BitSet) -> Size {
-  claim not set.has(result) and every lower in 0..result { set.has(lower) }
+// Returns false for a stray, which `finish` reports by the position that it leaves missing.
+inline fn Checklist.tick(edit self, position: Int) -> ignorable Bool fails NotAPermutation {
+  claim @size == old @size
+  claim if succeeds {
+    @given == old @given + [position] and result == (0 <= position < @size)
+  }
 
-  var number: Size = 0
-  while set.has(number) { number += 1 }
-  number
+  claim fails == (0 <= position < @size and (old @given).has(position))
+  claim if fails { fails :repeated(named) and named == position }
+
+  is_in_range = 0 <= position < @size
+  if not is_in_range {
+    @has_stray = true
+  } else if not @seen.add(position) {
+    fail :repeated(position)
+  }
+
+  @given = proof_only(@given + [position])
+  is_in_range
+}
+
+inline fn Checklist.finish(self) fails NotAPermutation {
+  proved require @given.size == @size
+  claim fails == @has_stray
+  claim if fails {
+    fails :missing(position) and position < @size and not @given.has(position)
+  }
+
+  if not @has_stray { return }
+  for position in 0..@size {
+    if not @seen.has(position) { fail :missing(position) }
+  }
+
+  // This is never reached, since a stray leaves too few others to fill every position.
+  proof pigeonhole(range_list(0, @size), position => position, @given)
 }

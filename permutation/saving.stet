@@ -153,6 +153,35 @@ fn finish_loading(take loader: Loader) -> Permutation fails BadSave | NotAPermut
   Permutation { room: destinations.size, destinations, shortcuts: restored }
 }
 
+// A loaded table is checked where it is, since from_fn would pack a second one.
+fn check_positions(destinations: Packed) fails NotAPermutation {
+  spec size = destinations.size
+
+  claim never panics
+  claim terminates
+  claim succeeds == is_one_to_one(destinations)
+  claim if fails :missing(position) {
+    position < size and every item in 0..size { destinations.at(item) != position }
+  }
+
+  claim if fails :repeated(position) {
+    position < size and any second in 0..size {
+      destinations.at(second) == position
+        and any first in 0..second { destinations.at(first) == position }
+    }
+  }
+
+  var checklist = Checklist.new(destinations.size)
+  for item in 0..destinations.size {
+    invariant checklist.size == size and checklist.given.size == item
+    invariant every earlier in 0..item { checklist.given[earlier] == destinations.at(earlier) }
+
+    checklist.tick(destinations.get(item))
+  }
+
+  checklist.finish()
+}
+
 // `load` calls its closure through this, so that its claims can name those calls.
 inline fn ask_for_piece<E>(next_piece: fn() -> List<u8>? fails E) -> List<u8>? fails E {
   next_piece()
