@@ -4,6 +4,39 @@
 
 part of shortcuts
 
+pub fn Shortcuts.new(next: Packed, spacing: Spacing) -> Shortcuts {
+  proved require is_one_to_one(next)
+  claim never panics
+  claim terminates
+  claim result.spacing == spacing and result.is_legal(next)
+
+  // With so few gaps, a second walk couldn't take many side by side, and growing wastes little.
+  if next.size / spacing < legs_per_batch { return Shortcuts.lay_each_cycle(next, spacing) }
+  Shortcuts.mark_and_link(next, spacing)
+}
+
+// Adds each shortcut as one walk comes to it.
+fn Shortcuts.lay_each_cycle(next: Packed, spacing: Spacing) -> Shortcuts {
+  proved require is_one_to_one(next)
+  claim never panics
+  claim terminates
+  claim result.spacing == spacing and result.is_legal(next)
+
+  var shortcuts = Shortcuts { spacing, previous: SparseMap.new(next.size) }
+  var tour: Tour? = Tour.new(next)
+  proof mapping.cycles_start_lowest(next)
+  for start in 0..next.size {
+    invariant shortcuts.spacing == spacing and shortcuts.is_laid_below(next, start)
+    invariant tour is some(so_far) and so_far.is_for(next) and so_far.has_cycles_below(next, start)
+
+    if tour is some(so_far) and not so_far.has_passed(start) {
+      shortcuts.lay(next, start, edit tour)
+    }
+  }
+
+  shortcuts
+}
+
 // It gives the same shortcuts as lay_each_cycle.
 fn Shortcuts.mark_and_link(next: Packed, spacing: Spacing) -> Shortcuts {
   proved require is_one_to_one(next)
