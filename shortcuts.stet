@@ -16,10 +16,11 @@ part shortcuts/building
 part shortcuts/mending
 part shortcuts/restoring
 part shortcuts/linking
+part proofs/building
 part proofs/counting
 part proofs/gaps
 part proofs/laying
-part proofs/building
+part proofs/linking
 part proofs/resizing
 part proofs/restoring
 part proofs/swapping

@@ -45,10 +45,9 @@ fn Shortcuts.mark_and_link(next: Packed, spacing: Spacing) -> Shortcuts {
   claim result.spacing == spacing and result.is_legal(next)
 
   var shortcuts = Shortcuts { spacing, previous: SparseMap.zeros(mark_each_cycle(next, spacing)) }
-  var served = set_with_room(next.size)
   spec unlinked = shortcuts
   proof new_marks_are_well_placed(unlinked, next)
-  if not shortcuts.link_all(next, edit served) { panic("each marked gap has a legal length") }
+  if not shortcuts.link_all(next, _ => {}) { panic("each marked gap has a legal length") }
   proof linked_is_legal(shortcuts, unlinked, next)
   shortcuts
 }

@@ -9,12 +9,13 @@ const legs_per_batch = 128
 // A walk from one shortcut to the next.
 data Leg { at: Size, has_arrived: Bool = false }
 
-// Leads each shortcut to the one before it, or returns false if a gap has the wrong length.
-fn Shortcuts.link_all(edit self, next: Packed, edit served: BitSet) -> Bool {
-  proved require @fits(next) and @serves_each(next, served)
+// Leads each shortcut to the one before it, or returns false if a gap has the wrong length. It
+// calls `visit` with each position that it steps from.
+fn Shortcuts.link_all(edit self, next: Packed, visit: fn(Size)) -> Bool {
+  proved require @fits(next)
   claim never panics
   claim terminates
-  claim @is_placed_like(old self) and (old self).serves_each(next, served)
+  claim @is_placed_like(old self)
   claim if (old self).has_good_gaps(next) { result }
   claim if result {
     every position in 0..next.size {
@@ -24,7 +25,7 @@ fn Shortcuts.link_all(edit self, next: Packed, edit served: BitSet) -> Bool {
 
   var starts = List<Size>()
   for start in 0..next.size {
-    invariant @is_placed_like(old self) and (old self).serves_each(next, served)
+    invariant @is_placed_like(old self)
     invariant starts.size < legs_per_batch and (start < next.size or starts.size == 0)
     invariant every position in 0..start {
       if (old self).holds(position) {
@@ -36,7 +37,7 @@ fn Shortcuts.link_all(edit self, next: Packed, edit served: BitSet) -> Bool {
     if starts.size == legs_per_batch or start == next.size - 1 {
       spec before = self
       proof gaps_are_alike(before, next, old self, next)
-      if not @link_batch(next, starts, edit served) { return false }
+      if not @link_batch(next, starts, visit) { return false }
       starts.clear()
     }
   }
@@ -45,12 +46,12 @@ fn Shortcuts.link_all(edit self, next: Packed, edit served: BitSet) -> Bool {
 }
 
 // The same, for just the gaps that begin at `starts`.
-fn Shortcuts.link_batch(edit self, next: Packed, starts: [Size], edit served: BitSet) -> Bool {
-  proved require @fits(next) and @serves_each(next, served)
+fn Shortcuts.link_batch(edit self, next: Packed, starts: [Size], visit: fn(Size)) -> Bool {
+  proved require @fits(next)
   proved require every start in starts { start < next.size and @holds(start) }
   claim never panics
   claim terminates
-  claim @is_placed_like(old self) and (old self).serves_each(next, served)
+  claim @is_placed_like(old self)
   claim if (old self).has_good_gaps(next) { result }
   claim if result {
     every position in 0..next.size {
@@ -60,7 +61,7 @@ fn Shortcuts.link_batch(edit self, next: Packed, starts: [Size], edit served: Bi
     }
   }
 
-  legs = @walk_gaps(next, starts, edit served) else return false
+  legs = @walk_gaps(next, starts, visit) else return false
   for i, start in starts {
     invariant every j in 0..i { @has_linked(old self, next, starts[j]) }
     invariant every position in 0..next.size {
@@ -77,12 +78,11 @@ fn Shortcuts.link_batch(edit self, next: Packed, starts: [Size], edit served: Bi
 
 // Takes a step of each leg in turn until all have arrived, or returns none at a gap of the wrong
 // length.
-fn Shortcuts.walk_gaps(self, next: Packed, starts: [Size], edit served: BitSet) -> List<Leg>? {
-  proved require @fits(next) and @serves_each(next, served)
+fn Shortcuts.walk_gaps(self, next: Packed, starts: [Size], visit: fn(Size)) -> List<Leg>? {
+  proved require @fits(next)
   proved require every start in starts { start < next.size and @holds(start) }
   claim never panics
   claim terminates
-  claim @serves_each(next, served)
   claim if @has_good_gaps(next) { result is not none }
   claim if result is some(legs) {
     legs.size == starts.size and every i, start in starts {
@@ -97,12 +97,12 @@ fn Shortcuts.walk_gaps(self, next: Packed, starts: [Size], edit served: BitSet) 
     invariant steps == 0 or not legs.all(leg => leg.has_arrived)
 
     for i, start in starts {
-      invariant legs.size == starts.size and @serves_each(next, served)
+      invariant legs.size == starts.size
       invariant every j in 0..i { @has_walked(next, starts[j], legs[j], steps + 1) }
 
       proof takes_step(self, next, start, legs[i], steps)
       if legs[i].has_arrived { continue }
-      served.add(legs[i].at)
+      visit(legs[i].at)
       at = next.get(legs[i].at)
       next.prefetch(at)
       legs[i] = Leg { at, has_arrived: @previous.has(at) }

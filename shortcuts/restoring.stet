@@ -1,5 +1,6 @@
-// Rebuilds saved shortcuts from their positions, which may be forged. It walks every gap, and then
-// the cycles that those missed. `served` has the positions that have been walked so far.
+// Restoring: checks and rebuilds saved shortcuts from their positions, which may be forged. Linking
+// them walks every gap, and then this walks the cycles that those missed. `served` has the
+// positions that have been walked so far.
 
 part of shortcuts
 
@@ -25,7 +26,13 @@ pub fn Shortcuts.restore(next: Packed, spacing: Spacing, take marks: RankedSet) 
   var served = set_with_room(next.size)
   spec unlinked = shortcuts
   proof matches_only_if_well_placed(unlinked, next, old marks)
-  if not shortcuts.link_all(next, edit served) { return none }
+  has_good_gaps = shortcuts.link_all(next, position => {
+    invariant unlinked.serves_each(next, served)
+
+    served.add(position)
+  })
+
+  if not has_good_gaps { return none }
   proof gaps_are_alike(shortcuts, next, unlinked, next)
   if not shortcuts.serves_all(next, edit served) { return none }
   proof linked_is_legal(shortcuts, unlinked, next)
