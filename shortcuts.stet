@@ -3,6 +3,13 @@
 // A shortcut leads to the one before it on its cycle. A cycle that's shorter than the spacing has
 // none. On any other, the gap from one shortcut to the next is at most the spacing, which bounds a
 // lookup, and at least half of it, which bounds their memory.
+//
+// This file has the lookup, changes of size, and the rule for a short last gap. Of its parts:
+// - layout states the rule above for claims.
+// - building lays the shortcuts of a new mapping.
+// - mending lays those of the gaps that a swap has cut.
+// - restoring checks those of a save, and never moves one.
+// - linking finds where marked shortcuts lead, for building and restoring.
 
 import bitset { BitSet }
 import ./mapping { cycle_length, cycle_of, distance, is_one_to_one, walk }
@@ -127,17 +134,21 @@ pub fn Shortcuts.count(self) -> Size { @previous.count() }
 
 pub fn Shortcuts.memory_bytes(self, room: Count) -> Int { @previous.memory_bytes(room) }
 
-fn Shortcuts.min_gap(self) -> Int { @spacing.ceil_div(2) }
+fn min_gap(spacing: Spacing) -> Int { spacing.ceil_div(2) }
 
-// Where a position leads after some steps.
-fn follow(next: Packed, start: Size, steps: Size) -> Size {
-  proved require is_one_to_one(next) and start < next.size
+// Building and mending both lay full gaps, and then a last one. If that's too short, the shortcut
+// before it moves back to the middle of the full gap that begins at `earlier`. This returns that
+// middle, or none if the last gap is long enough.
+inline fn moved_back(next: Packed, spacing: Spacing, earlier: Size, last_gap: Int) -> Size? {
+  proved require is_one_to_one(next) and earlier < next.size
   claim never panics
-  claim result == walk(next, start, steps)
+  claim (result is none) == (2 * last_gap >= spacing)
+  claim if result is some(middle) { middle == walk(next, earlier, min_gap(spacing)) }
 
-  var at = start
-  for taken in 0..steps {
-    invariant at == walk(next, start, taken)
+  if last_gap >= min_gap(spacing) { return none }
+  var at = earlier
+  for steps in 0..min_gap(spacing) {
+    invariant at == walk(next, earlier, steps)
 
     at = next.get(at)
   }

@@ -183,23 +183,28 @@ test "restoring takes at most one step from each position, whatever spacing is s
   expect restores_cheaply(spacing) == (spacing == 20)
 }
 
-fn expect_same_both_ways(list: [Int], spacing: Spacing) {
-  linked = Shortcuts.mark_and_link(pack(list), spacing)
-  expect is_legal(linked, list)
-  expect linked.links() == Shortcuts.lay_each_cycle(pack(list), spacing).links()
+// Mending has a walk of its own, which can lay a whole cycle too.
+fn expect_same_each_way(list: [Int], spacing: Spacing) {
+  next = pack(list)
+  var mended = Shortcuts { spacing, previous: SparseMap.new(next.size) }
+  for cycle in cycles_of(list) { mended.lay(next, cycle[0]) }
+  for lists_gaps in [false, true] {
+    built = Shortcuts.build(next, spacing, lists_gaps)
+    expect is_legal(built, list) and built.links() == mended.links()
+  }
 }
 
 test "marking and linking agrees with laying, on every small permutation" {
   spacing = each(1..=6)
-  for list in all_orders(each(0..=5)) { expect_same_both_ways(list, spacing) }
+  for list in all_orders(each(0..=5)) { expect_same_each_way(list, spacing) }
 }
 
 test "so it does on one cycle, whatever is left over after its last full gap" {
   spacing = each(1..=17)
-  for size in 0..=4 * spacing { expect_same_both_ways(rotation(size), spacing) }
+  for size in 0..=4 * spacing { expect_same_each_way(rotation(size), spacing) }
 }
 
 test "so it does on a shuffle that has several blocks of shortcuts" {
   var rng = random.new(1)
-  expect_same_both_ways(shuffled(4097, edit rng), each(1, 3, 16, 101, Size.largest()))
+  expect_same_each_way(shuffled(4097, edit rng), each(1, 3, 16, 101, Size.largest()))
 }

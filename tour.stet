@@ -19,18 +19,6 @@ pub spec fn Tour.is_for(self, next: Packed) -> Bool { @scout.is_for(next) }
 
 pub inline fn Tour.has_passed(self, position: Int) -> Bool { @visited.has(position) }
 
-// A walk calls this once for each position of a cycle, in order.
-pub inline fn Tour.pass(edit self, next: Packed, position: Size) {
-  proved require @is_for(next) and position < next.size
-  claim @is_for(next)
-  claim every other in 0..next.size {
-    @has_passed(other) == (other == position or (old self).has_passed(other))
-  }
-
-  @visited.add(position)
-  @scout.pass(next, position)
-}
-
 // Passes the whole cycle of `start`, and returns its length. It calls `visit` with each position,
 // after the number of steps that led there.
 pub fn Tour.go_around(edit self, next: Packed, start: Size, visit: fn(Int, Int)) -> Size {
@@ -55,7 +43,18 @@ pub fn Tour.go_around(edit self, next: Packed, start: Size, visit: fn(Int, Int))
   }
 }
 
-pub spec fn Tour.has_added_steps(self, before: Tour, next: Packed, start: Int, steps: Int) -> Bool {
+inline fn Tour.pass(edit self, next: Packed, position: Size) {
+  proved require @is_for(next) and position < next.size
+  claim @is_for(next)
+  claim every other in 0..next.size {
+    @has_passed(other) == (other == position or (old self).has_passed(other))
+  }
+
+  @visited.add(position)
+  @scout.pass(next, position)
+}
+
+spec fn Tour.has_added_steps(self, before: Tour, next: Packed, start: Int, steps: Int) -> Bool {
   every other in 0..next.size {
     @has_passed(other)
       == (before.has_passed(other)

@@ -39,13 +39,15 @@ proof fn adds_layers(layout: Shortcuts, next: Packed, layers: Int) {
   require layout.is_legal(next), layers >= 0
   decreases layers
 
-  claim layout.total(next) * min(layers, layout.min_gap()) <= within <= layout.total(next) * layers
+  claim layout.total(next) * min(layers, min_gap(layout.spacing))
+    <= within
+    <= layout.total(next) * layers
 
   if layers > 0 {
     adds_layers(layout, next, layers - 1)
     adds_one_layer(layout, next, layers, next.size)
     layer_is_no_larger(layout, next, layers)
-    if layers <= layout.min_gap() { layer_is_full(layout, next, layers) }
+    if layers <= min_gap(layout.spacing) { layer_is_full(layout, next, layers) }
   }
 }
 
@@ -86,7 +88,7 @@ proof fn layer_is_no_larger(layout: Shortcuts, next: Packed, layer: Int) {
 
 // Each shortcut's gap is long enough to have a position in the layer.
 proof fn layer_is_full(layout: Shortcuts, next: Packed, layer: Int) {
-  require layout.is_legal(next), 1 <= layer <= layout.min_gap()
+  require layout.is_legal(next), 1 <= layer <= min_gap(layout.spacing)
   claim layout.total(next)
     <= range_list(0, next.size).count(position => layout.layer(next, position) == layer)
 

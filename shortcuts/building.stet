@@ -1,8 +1,16 @@
-// Lays a new mapping's shortcuts in two walks: one marks their positions, and one links them. That
-// lets each block of shortcuts be made at its full size. Blocks that grow side by side leave the
-// allocator partly used pages of every size, which can cost ten bits an item.
+// Building: lays the shortcuts of a new mapping.
+//
+// One walk around the cycles marks where they go, so that each block of shortcuts can then be made
+// at its full size. Blocks that grow side by side leave the allocator partly used pages of every
+// size, which can cost ten bits an item.
 
 part of shortcuts
+
+// The shortcut at `end` leads back to the one at `start`.
+data Gap { start: Size, end: Size }
+
+// Where the shortcuts go. If there are only a few, it also lists their gaps.
+data Plan { marks: RankedSet, gaps: List<Gap>? }
 
 pub fn Shortcuts.new(next: Packed, spacing: Spacing) -> Shortcuts {
   proved require is_one_to_one(next)
@@ -10,102 +18,129 @@ pub fn Shortcuts.new(next: Packed, spacing: Spacing) -> Shortcuts {
   claim terminates
   claim result.spacing == spacing and result.is_legal(next)
 
-  // With so few gaps, a second walk couldn't take many side by side, and growing wastes little.
-  if next.size / spacing < legs_per_batch { return Shortcuts.lay_each_cycle(next, spacing) }
-  Shortcuts.mark_and_link(next, spacing)
+  Shortcuts.build(next, spacing, lists_gaps: next.size / spacing < legs_per_batch)
 }
 
-// Adds each shortcut as one walk comes to it.
-fn Shortcuts.lay_each_cycle(next: Packed, spacing: Spacing) -> Shortcuts {
+// There are two ways to link the marks, and they give the same shortcuts. A list of the gaps takes
+// 128 bits for each, so ordinarily link_all walks them again, many side by side. But that's slow if
+// they don't fill a batch: a hundred million shuffled items at spacing 20,000,000 took 16.4 s to
+// build with the second walk, and 12.3 s with the list.
+fn Shortcuts.build(next: Packed, spacing: Spacing, lists_gaps: Bool) -> Shortcuts {
   proved require is_one_to_one(next)
   claim never panics
   claim terminates
   claim result.spacing == spacing and result.is_legal(next)
 
-  var shortcuts = Shortcuts { spacing, previous: SparseMap.new(next.size) }
-  var tour: Tour? = Tour.new(next)
-  proof mapping.cycles_start_lowest(next)
-  for start in 0..next.size {
-    invariant shortcuts.spacing == spacing and shortcuts.is_laid_below(next, start)
-    invariant tour is some(so_far) and so_far.is_for(next) and so_far.has_cycles_below(next, start)
-
-    if tour is some(so_far) and not so_far.has_passed(start) {
-      shortcuts.lay(next, start, edit tour)
-    }
-  }
-
-  shortcuts
-}
-
-// It gives the same shortcuts as lay_each_cycle.
-fn Shortcuts.mark_and_link(next: Packed, spacing: Spacing) -> Shortcuts {
-  proved require is_one_to_one(next)
-  claim never panics
-  claim terminates
-  claim result.spacing == spacing and result.is_legal(next)
-
-  var shortcuts = Shortcuts { spacing, previous: SparseMap.zeros(mark_each_cycle(next, spacing)) }
+  Plan { marks, gaps } = plan_each_cycle(next, spacing, lists_gaps)
+  var shortcuts = Shortcuts { spacing, previous: SparseMap.zeros(marks) }
   spec unlinked = shortcuts
   proof new_marks_are_well_placed(unlinked, next)
-  if not shortcuts.link_all(next, _ => {}) { panic("each marked gap has a legal length") }
+  if gaps is some(listed) {
+    shortcuts.link_listed(next, listed)
+  } else if not shortcuts.link_all(next, _ => {}) {
+    panic("each marked gap has a legal length")
+  }
+
   proof linked_is_legal(shortcuts, unlinked, next)
   shortcuts
 }
 
-fn mark_each_cycle(next: Packed, spacing: Spacing) -> RankedSet {
+fn plan_each_cycle(next: Packed, spacing: Spacing, lists_gaps: Bool) -> Plan {
   proved require is_one_to_one(next)
   claim never panics
   claim terminates
-  claim has_marks_below(result, next, spacing, next.size)
+  claim has_marks_below(result.marks, next, spacing, next.size)
+  claim result.lists_its_gaps(next, spacing)
 
-  var marks = RankedSet.new(next.size), tour = Tour.new(next)
+  var plan = Plan { marks: RankedSet.new(next.size), gaps: if lists_gaps { [] } else { none } }
+  var tour = Tour.new(next)
   proof mapping.cycles_start_lowest(next)
   for start in 0..next.size {
     invariant tour.is_for(next) and tour.has_cycles_below(next, start)
+    invariant plan.lists_its_gaps(next, spacing)
 
     // Just the cycles that the tour has been around are marked.
-    invariant has_marks_below(marks, next, spacing, start)
+    invariant has_marks_below(plan.marks, next, spacing, start)
 
-    if not tour.has_passed(start) { mark_cycle(edit marks, next, spacing, start, edit tour) }
+    if not tour.has_passed(start) { plan.add_cycle(next, spacing, start, edit tour) }
   }
 
-  marks
+  plan
 }
 
-fn mark_cycle(edit marks: RankedSet, next: Packed, spacing: Spacing, start: Size, edit tour: Tour) {
+fn Plan.add_cycle(edit self, next: Packed, spacing: Spacing, start: Size, edit tour: Tour) {
   proved require is_one_to_one(next) and tour.is_for(next) and start < next.size
-  proved require cycle_of(next, start) == start and has_marks_below(marks, next, spacing, start)
+  proved require cycle_of(next, start) == start and has_marks_below(@marks, next, spacing, start)
+  proved require @lists_its_gaps(next, spacing)
   claim never panics
   claim terminates
   claim tour.is_for(next) and tour.has_added_cycle(old tour, next, start)
-  claim has_marks_below(marks, next, spacing, start + 1)
+  claim has_marks_below(@marks, next, spacing, start + 1) and @lists_its_gaps(next, spacing)
 
-  // These are the last two marks, and how far around the cycle the last one is.
+  // The latest full gap is from `earlier` to `last`, which is `last_steps` around the cycle. It's
+  // held back until the next is found, since a short last gap would move its end.
+  spec lap = Lap { next, spacing, start }
   var earlier = start, last = start, last_steps = 0
+  proof starts_lap(lap, self)
   length = tour.go_around(next, start, (steps, position) => {
     invariant last_steps == last_full_gap_end(steps, spacing)
     invariant last == walk(next, start, last_steps)
     invariant earlier == walk(next, start, last_steps - spacing)
-    invariant has_marked_steps(marks, old marks, next, spacing, start, steps)
+    invariant @marks.limit == next.size and lap.is_planned_to(self, max(last_steps - spacing, 0))
 
     proof mapping.next_step(next, start, steps)
     proof ends_another_gap(steps, spacing)
     if steps - last_steps == spacing {
-      marks.toggle(position)
+      if last_steps > 0 {
+        spec was = self
+        @add_gap(earlier, last)
+        proof inner_gap_is_full(steps, lap.length(), spacing)
+        proof plans_gap(lap, self, was, last_steps - spacing)
+      }
+
       (earlier, last, last_steps) = (last, position, steps)
     }
   })
 
-  proof places_on_cycle(next, start)
+  proof if length < spacing { ends_lap(lap, self, 0) }
   if length < spacing { return }
-  marks.toggle(start)
+  proof last_two_gaps(length, spacing)
+  if last_steps > 0 {
+    spec was = self
+    last = moved_back(next, spacing, earlier, length - last_steps) else last
+    @add_gap(earlier, last)
+    proof mapping.walks_add(next, start, last_steps - spacing, min_gap(spacing))
+    proof plans_gap(lap, self, was, last_steps - spacing)
+  }
 
-  // A last gap that's too short takes the second half of the one before it.
-  half = spacing.ceil_div(2)
-  if length - last_steps < half {
-    proof middle_is_no_gap_end(length, spacing)
-    proof mapping.walks_add(next, start, last_steps - spacing, half)
-    marks.toggle(last)
-    marks.toggle(follow(next, earlier, half))
+  spec open = self
+  @add_gap(last, start)
+  proof mapping.walk_comes_back(next, start)
+  proof plans_gap(lap, self, open, last_mark(length, spacing))
+  proof ends_lap(lap, self, length)
+}
+
+inline fn Plan.add_gap(edit self, start: Size, end: Size) {
+  claim @has_added(old self, start, end)
+
+  @marks.toggle(start)
+  if edit @gaps is some(listed) { listed.push(Gap { start, end }) }
+}
+
+fn Shortcuts.link_listed(edit self, next: Packed, gaps: [Gap]) {
+  proved require @fits(next) and every gap in gaps {
+    gap.start < next.size and @holds(gap.start) and gap.end == @stop(next, gap.start)
+  }
+
+  claim never panics
+  claim @is_placed_like(old self)
+  claim every gap in gaps { @previous.at(gap.end) == gap.start }
+
+  for i, gap in gaps {
+    invariant every j in 0..i { @previous.at(gaps[j].end) == gaps[j].start }
+
+    proof reaches_stop(old self, next, gap.start)
+    proof stops_are_apart(old self, next, gap.start)
+    @previous.put(gap.end, gap.start)
   }
 }

@@ -100,16 +100,3 @@ spec fn Shortcuts.has_mended(self, was: Shortcuts, next: Packed, start: Int) -> 
       }
     }
 }
-
-// The rule holds on each cycle that has a position below `start`, and the rest have no shortcuts.
-spec fn Shortcuts.is_laid_below(self, next: Packed, start: Int) -> Bool {
-  @fits(next)
-    and (every position in 0..next.size { not @is_broken(next, position) })
-    and every position in 0..next.size {
-      if cycle_of(next, position) < start {
-        @is_served(next, position)
-      } else {
-        not @holds(position)
-      }
-    }
-}

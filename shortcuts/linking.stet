@@ -116,5 +116,5 @@ fn Shortcuts.walk_gaps(self, next: Packed, starts: [Size], visit: fn(Size)) -> L
 }
 
 fn Shortcuts.shortest_gap(self, start: Size, end: Size) -> Int {
-  if end == start { @spacing } else { @min_gap() }
+  if end == start { @spacing } else { min_gap(@spacing) }
 }
