@@ -168,7 +168,7 @@ pub fn Packed.remove(edit self, index: Int) {
 }
 
 // Unlike `insert`, it leaves a little spare room, so it suits a long list.
-pub fn Packed.push(edit self, value: Size) {
+pub fn Packed.add_last(edit self, value: Size) {
   require @size < max_count, value < 1 << @width
   claim never panics
   claim @size == old @size + 1 and @width == old @width
@@ -212,15 +212,15 @@ pub fn Packed.widen(edit self, width: Width) {
   @width = width
 }
 
-// A copy at another width, with no spare room.
-pub fn Packed.repacked(self, width: Width) -> Packed {
+// Gives back the kept room, and packs the numbers at this width. It borrows a copy to do so.
+pub fn Packed.trim(edit self, width: Width) {
   proved require @fits_in(width)
   claim never panics
-  claim result.width == width and result.is_same_as(self)
+  claim @width == width and @is_same_as(old self)
 
   var numbers = Packed.zeros(@size, width)
   for index in 0..@size { numbers.set(index, @get(index)) }
-  numbers
+  self = numbers
 }
 
 // One of the words that it would have if it were packed at another width.

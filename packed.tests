@@ -63,7 +63,7 @@ test "pushed numbers keep their values, from any width to any wider one" {
   width = each(0..=48)
   var rng = random.new(1), numbers = Packed.zeros(0, width)
   model = List<Size>.filled_by(70, _ => rng.below(1 << width))
-  for number in model { numbers.push(number) }
+  for number in model { numbers.add_last(number) }
   for wider in width..=48 {
     var widened = copy numbers
     widened.widen(wider)

@@ -62,7 +62,7 @@ pub inline fn RankedSet.toggle(edit self, position: Size) {
 }
 
 // Raises the limit by one. The new position isn't a member.
-pub fn RankedSet.grow(edit self) {
+pub fn RankedSet.add_last(edit self) {
   require @limit < packed.max_count
   claim never panics
   claim @limit == old @limit + 1 and not @holds(old @limit)
@@ -74,7 +74,7 @@ pub fn RankedSet.grow(edit self) {
 }
 
 // Lowers the limit by one, and keeps the room.
-pub fn RankedSet.shrink(edit self) {
+pub fn RankedSet.drop_last(edit self) {
   require @limit > 0
   claim never panics
   claim @limit == old @limit - 1
@@ -84,6 +84,7 @@ pub fn RankedSet.shrink(edit self) {
   @words.truncate(@limit / 64 + 1)
 }
 
+// Gives back the kept room.
 pub fn RankedSet.trim(edit self) {
   claim identical(self, old self)
 

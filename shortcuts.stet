@@ -88,7 +88,7 @@ pub fn Shortcuts.look_back(self, next: Packed, position: Size) -> Lookup {
 }
 
 // Ends the mapping with a new cycle of one, which needs a shortcut only at spacing 1.
-pub fn Shortcuts.add_entry(edit self, edit next: Packed) {
+pub fn Shortcuts.add_last(edit self, edit next: Packed) {
   proved require @is_legal(next) and next.size < packed.max_count and next.size <= 1 << next.width
   claim never panics
   claim @spacing == old @spacing and mapping.has_one_more(next, old next)
@@ -97,14 +97,14 @@ pub fn Shortcuts.add_entry(edit self, edit next: Packed) {
 
   item = next.size
   if item == 1 << next.width { next.widen(next.width + 1) }
-  next.push(item)
-  @previous.grow()
+  next.add_last(item)
+  @previous.add_last()
   if @spacing == 1 { @previous.put(item, item) }
   proof adding_keeps_the_rule(self, next, old self, old next)
 }
 
 // The opposite: the mapping's last entry has to be a cycle of one.
-pub fn Shortcuts.drop_entry(edit self, edit next: Packed) {
+pub fn Shortcuts.drop_last(edit self, edit next: Packed) {
   proved require @is_legal(next) and next.size > 0 and next.at(next.size - 1) == next.size - 1
   claim never panics
   claim @spacing == old @spacing and mapping.has_one_more(old next, next)
@@ -112,7 +112,7 @@ pub fn Shortcuts.drop_entry(edit self, edit next: Packed) {
   claim @is_legal(next)
 
   next.drop_last()
-  @previous.shrink()
+  @previous.drop_last()
   proof dropping_keeps_the_rule(old self, old next, self, next)
 }
 
@@ -126,7 +126,7 @@ pub fn Shortcuts.trim(edit self, edit next: Packed) {
 
   proof shortcuts_lead_inside(self, next)
   @previous.trim()
-  next = next.repacked(packed.width_below(next.size))
+  next.trim(packed.width_below(next.size))
   proof keeps_each_cycle(old self, old next, self, next)
 }
 

@@ -130,7 +130,7 @@ pub fn SparseMap.remove(edit self, key: Size) {
 }
 
 // Raises the limit by one. The new key has no value.
-pub fn SparseMap.grow(edit self) {
+pub fn SparseMap.add_last(edit self) {
   require @keys.limit < packed.max_count
   claim never panics
   claim @keys.limit == old @keys.limit + 1 and not @holds(old @keys.limit)
@@ -144,19 +144,19 @@ pub fn SparseMap.grow(edit self) {
     @blocks.push(empty)
   }
 
-  @keys.grow()
+  @keys.add_last()
   proof slots_ignore_an_absent_last_key(@keys, old @keys)
 }
 
 // Removes the highest key and lowers the limit by one. It keeps the room and the width.
-pub fn SparseMap.shrink(edit self) {
+pub fn SparseMap.drop_last(edit self) {
   require @keys.limit > 0
   claim never panics
   claim @keys.limit == old @keys.limit - 1 and @is_same_below(old self, @keys.limit)
 
   @remove(@keys.limit - 1)
   spec longer = @keys
-  @keys.shrink()
+  @keys.drop_last()
   proof slots_ignore_an_absent_last_key(longer, @keys)
   if @keys.limit % block_size == 0 {
     empty = @blocks.remove(@blocks.size - 1)
@@ -164,7 +164,7 @@ pub fn SparseMap.shrink(edit self) {
   }
 }
 
-// Gives back what `shrink` has kept.
+// Gives back the kept room, and any bits that the values no longer need.
 pub fn SparseMap.trim(edit self) {
   proved require every key in 0..@keys.limit { @at(key) < @keys.limit }
   claim never panics
@@ -172,7 +172,7 @@ pub fn SparseMap.trim(edit self) {
 
   width = packed.width_below(@keys.limit)
   proof blocks_fit_their_values(self, width)
-  for edit block in @blocks { block = block.repacked(width) }
+  for edit block in @blocks { block.trim(width) }
   (@width, @value_bytes) = (width, bytes_in(@blocks))
   @blocks.shrink_to_fit()
   @keys.trim()

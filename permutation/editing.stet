@@ -26,7 +26,7 @@ pub fn Permutation.add(edit self) -> ignorable Size {
   claim @spacing() == (old self).spacing()
   claim every item in 0..result { @forward(item) == (old self).forward(item) }
 
-  @shortcuts.add_entry(edit @destinations)
+  @shortcuts.add_last(edit @destinations)
   @room = max(@room, @destinations.size)
   @size() - 1
 }
@@ -52,7 +52,7 @@ pub fn Permutation.drop(edit self) -> ignorable Size? {
   size = try Count.of(@size() - 1)
   position = @forward(size)
   @swap(size, @backward(size))
-  @shortcuts.drop_entry(edit @destinations)
+  @shortcuts.drop_last(edit @destinations)
   position
 }
 
