@@ -166,8 +166,8 @@ fn Loader.read_word(edit self) fails BadSave {
     2 => @size = Count.of(word) else fail :damaged
     3 => @spacing = Spacing.of(word) else fail :damaged
     _ if index < destinations_end(@size) =>
-      push_word(edit @destinations, word, destination_bits(@size))
-    _ if index < marks_end(@size) => push_word(edit @marks, word, @size)
+      push_word(edit @destinations, word, @size, packed.width_below(@size))
+    _ if index < marks_end(@size) => push_word(edit @marks, word, @size, 1)
     else => if word != @checksum { fail :damaged }
   }
 
@@ -175,20 +175,21 @@ fn Loader.read_word(edit self) fails BadSave {
   @words_read += 1
 }
 
-// The stated size may be a lie, so a row only gets room for this many times what has arrived. The
-// last move then copies a 16th of the row, which is at most 3 of an item's 48 bits.
+// The stated size may be a lie, so a row's capacity is at most this many times what has arrived.
+// The last move then copies a 16th of the row, which is at most 3 of an item's 48 bits.
 const growth = 16
 
-fn push_word(edit row: List<u64>, word: u64, bits: Size) {
-  proved require row.size < bits.ceil_div(64)
+// The whole row will have `size` numbers of this width.
+fn push_word(edit row: List<u64>, word: u64, size: Count, width: Width) {
+  proved require row.size < (size * width).ceil_div(64)
   claim never panics
   claim terminates
   claim row == old row + [word]
 
   // This counts the spare words that from_words adds, so that it won't move the row again.
-  var room = bits / 64 + 2
-  while room / growth > row.size { room /= growth }
-  row.reserve_exact(room - row.size)
+  var capacity = packed.words_for(size, width)
+  while capacity / growth > row.size { capacity /= growth }
+  row.reserve_exact(capacity - row.size)
   row.push(word)
 }
 

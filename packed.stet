@@ -249,9 +249,9 @@ pub fn Packed.word_at_width(self, width: Width, index: Size) -> u64 {
   word
 }
 
-pub fn Packed.memory_bytes(self) -> Int { @words.size * 8 }
-
-pub fn bytes_for(size: Count, width: Width) -> Int { words_for(size, width) * 8 }
+// What it takes with its kept room. Its owner remembers the room, so that each of the many blocks
+// of shortcuts doesn't have to.
+pub fn Packed.memory_bytes(self, room: Count) -> Int { words_for(room, @width) * 8 }
 
 // Adds zeros until there are `count` words. A full List would double its room, which would cost as
 // much as a second table, so this rounds the room up by at most a 32nd.
@@ -265,7 +265,8 @@ pub fn grow_words(edit words: List<u64>, count: Count) {
   words.grow_to(count, 0)
 }
 
-fn words_for(size: Count, width: Width) -> Size { size * width / 64 + 2 }
+// How many words hold this many numbers, counting the spare one.
+pub fn words_for(size: Count, width: Width) -> Size { size * width / 64 + 2 }
 
 inline fn low_mask(bits: Offset) -> u64 { (u64(1) << bits) - 1 }
 

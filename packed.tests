@@ -35,7 +35,7 @@ test "a 0 can be written among numbers that have every bit set" {
   }
 }
 
-expect Packed.zeros(6400, 13).memory_bytes() == 6400 * 13 / 8 + 16
+expect Packed.zeros(6400, 13).memory_bytes(6400) == 6400 * 13 / 8 + 16
 
 test "inserts and removals agree with a plain list, at every width" (seed: u8) {
   width = each(0..=48)
@@ -56,7 +56,7 @@ test "inserts and removals agree with a plain list, at every width" (seed: u8) {
     expect numbers.list() == model
   }
 
-  expect numbers.memory_bytes() == 16
+  expect numbers.words.size == 2 and numbers.memory_bytes(numbers.size) == 16
 }
 
 test "pushed numbers keep their values, from any width to any wider one" {

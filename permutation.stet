@@ -127,9 +127,9 @@ pub fn Permutation.shortcut_count(self) -> Size {
 // About how much the mapping and its shortcuts take, with the room that dropped items have left. It
 // leaves out the allocator's spare room.
 pub fn Permutation.memory_bytes(self) -> Int {
-  claim Packed.memory_bytes never called  // It visits no block of shortcuts.
+  claim Packed.memory_bytes.calls.size == 1  // That's the table, so it visits no block.
 
-  packed.bytes_for(@room, @destinations.width) + @shortcuts.memory_bytes(@room)
+  @destinations.memory_bytes(@room) + @shortcuts.previous.memory_bytes(@room)
 }
 
 fn Permutation.check_size(self, size: Size) {

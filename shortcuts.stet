@@ -132,8 +132,6 @@ pub fn Shortcuts.trim(edit self, edit next: Packed) {
 
 pub fn Shortcuts.count(self) -> Size { @previous.count() }
 
-pub fn Shortcuts.memory_bytes(self, room: Count) -> Int { @previous.memory_bytes(room) }
-
 fn min_gap(spacing: Spacing) -> Int { spacing.ceil_div(2) }
 
 // Building and mending both lay full gaps, and then a last one. If that's too short, the shortcut

@@ -24,7 +24,7 @@ pub type SparseMap {
   claim has_a_slot_for_each_key(@keys, @blocks)
   claim @keys.limit <= 1 << @width and every block in @blocks { block.width == @width }
   claim @key_count == @keys.held_in(0, @keys.limit)
-  claim @value_bytes == @blocks.sum(block => block.memory_bytes())
+  claim @value_bytes == @blocks.sum(block => block_bytes(block))
 
 // Returns an empty map, for keys and values that are below `limit`.
 pub fn SparseMap.new(limit: Count) -> SparseMap {
@@ -101,9 +101,9 @@ pub fn SparseMap.put(edit self, key: Size, value: Size) {
   } else {
     proof bytes_are_bounded(@blocks)
     edit block = @blocks[key / block_size]
-    before = block.memory_bytes()
+    before = block_bytes(block)
     block.insert(index, value)
-    @value_bytes += block.memory_bytes() - before
+    @value_bytes += block_bytes(block) - before
     @keys.toggle(key)
     @key_count += 1
     proof slots_after_toggle(@keys, old @keys, key)
@@ -121,9 +121,9 @@ pub fn SparseMap.remove(edit self, key: Size) {
   proof slots_are_in_order(@keys, key)
   index = @index_in_block(key)
   edit block = @blocks[key / block_size]
-  before = block.memory_bytes()
+  before = block_bytes(block)
   block.remove(index)
-  @value_bytes -= before - block.memory_bytes()
+  @value_bytes -= before - block_bytes(block)
   @keys.toggle(key)
   @key_count -= 1
   proof slots_after_toggle(@keys, old @keys, key)
@@ -140,7 +140,7 @@ pub fn SparseMap.add_last(edit self) {
   proof bytes_are_bounded(@blocks)
   if @keys.limit % block_size == 0 {
     empty = Packed.zeros(0, @width)
-    @value_bytes += empty.memory_bytes()
+    @value_bytes += block_bytes(empty)
     @blocks.push(empty)
   }
 
@@ -160,7 +160,7 @@ pub fn SparseMap.drop_last(edit self) {
   proof slots_ignore_an_absent_last_key(longer, @keys)
   if @keys.limit % block_size == 0 {
     empty = @blocks.remove(@blocks.size - 1)
-    @value_bytes -= empty.memory_bytes()
+    @value_bytes -= block_bytes(empty)
   }
 }
 
@@ -185,7 +185,7 @@ pub fn SparseMap.count(self) -> Size {
   @key_count
 }
 
-// `room` is the highest limit that it has had since it was made or last trimmed.
+// What it takes with its kept room.
 pub fn SparseMap.memory_bytes(self, room: Count) -> Int {
   room.ceil_div(block_size) * (block_size / 8 + block_header_bytes) + @value_bytes
 }
@@ -209,10 +209,13 @@ fn SparseMap.index_in_block(self, key: Size) -> Int {
   @keys.count_in(key / block_size * block_size, key)
 }
 
+// A block keeps no room beyond its size.
+fn block_bytes(block: Packed) -> Int { block.memory_bytes(block.size) }
+
 fn bytes_in(blocks: [Packed]) -> Size {
   proved require are_bounded(blocks)
   claim never panics
-  claim result == blocks.sum(block => block.memory_bytes())
+  claim result == blocks.sum(block => block_bytes(block))
 
-  blocks.sum(block => block.memory_bytes())
+  blocks.sum(block => block_bytes(block))
 }

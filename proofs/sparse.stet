@@ -100,6 +100,6 @@ spec fn are_bounded(blocks: [Packed]) -> Bool {
 // So their total can't overflow.
 proof fn bytes_are_bounded(blocks: [Packed]) {
   require are_bounded(blocks)
-  claim every block in blocks { block.memory_bytes() <= block_size * 8 }
-  claim blocks.sum(block => block.memory_bytes()) <= blocks.size * block_size * 8
+  claim every block in blocks { block_bytes(block) <= block_size * 8 }
+  claim blocks.sum(block => block_bytes(block)) <= blocks.size * block_size * 8
 }
