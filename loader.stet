@@ -110,10 +110,10 @@ pub fn Loader.finish(take self) -> Contents fails BadSave {
     }
   }
 
-  claim if (old self).is_complete() and (old self).is_padded() { succeeds }
+  claim if (old self).is_complete() and (old self).has_zero_padding() { succeeds }
 
   if not @is_complete() { fail :cut_short }
-  if not @is_padded() { fail :damaged }
+  if not @has_zero_padding() { fail :damaged }
   destinations = Packed.from_words(take @destinations, @size, packed.width_below(@size))
   proof words_are_the_row(destinations)
   Contents {
@@ -126,7 +126,8 @@ pub fn Loader.finish(take self) -> Contents fails BadSave {
 
 pub fn Loader.is_complete(self) -> Bool { @filled == 0 and @words_read > marks_end(@size) }
 
-pub fn Loader.is_padded(self) -> Bool {
+// The bits that fill out each row's last word are all 0.
+pub fn Loader.has_zero_padding(self) -> Bool {
   ends_in_zeros(@destinations, destination_bits(@size)) and ends_in_zeros(@marks, @size)
 }
 

@@ -12,8 +12,9 @@ import ./packed { Packed }
 import ./ranked { RankedSet }
 import ./scout { Scout }
 import ./shortcuts { Shortcuts }
+import ./scratch { set_with_room }
 import ./sparse { SparseMap }
-import ./tour { Tour, set_with_room }
+import ./tour { Tour }
 
 part permutation/making
 part permutation/refusing

@@ -9,7 +9,12 @@ import ./mapping { cycle_length, is_one_to_one, walk }
 import ./packed { Packed }
 
 const landmark_every = 32
-const legs_per_batch = 128
+
+// This many legs are walked side by side, both here and in linking shortcuts. It can't be over 256,
+// since walk_legs keeps each leg's index in a byte.
+pub const legs_per_batch = 128
+
+claim legs_per_batch <= 256
 
 // A smaller mapping takes at most 2.5 MB, so it's in the cache already.
 const min_scouted_size = 1 << 20

@@ -15,8 +15,10 @@ import bitset { BitSet }
 import ./mapping { cycle_length, cycle_of, distance, is_one_to_one, walk }
 import ./packed { Count, Packed }
 import ./ranked { RankedSet }
+import ./scout { legs_per_batch }
+import ./scratch { set_with_room }
 import ./sparse { SparseMap }
-import ./tour { Tour, set_with_room }
+import ./tour { Tour }
 
 part shortcuts/layout
 part shortcuts/building

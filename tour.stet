@@ -2,8 +2,9 @@
 
 import bitset { BitSet }
 import ./mapping { cycle_length, cycle_of, distance, is_one_to_one, walk }
-import ./packed { Count, Packed }
+import ./packed { Packed }
 import ./scout { Scout }
+import ./scratch { set_with_room }
 
 pub type Tour { visited: BitSet, scout: Scout }
 
@@ -73,14 +74,4 @@ pub spec fn Tour.has_added_cycle(self, before: Tour, next: Packed, start: Int) -
 // It has been around each cycle that has a position below `start`, and nowhere else.
 pub spec fn Tour.has_cycles_below(self, next: Packed, start: Int) -> Bool {
   every position in 0..next.size { @has_passed(position) == (cycle_of(next, position) < start) }
-}
-
-// An empty set that takes one bit for each position. One that grew would double its room.
-pub fn set_with_room(limit: Count) -> BitSet {
-  claim every position in 0..limit + 1 { not result.has(position) }
-
-  var set = BitSet.new()
-  set.add(limit)
-  set.remove(limit)
-  set
 }

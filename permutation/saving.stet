@@ -28,7 +28,7 @@ pub fn Permutation.to_bytes(self) -> List<u8> {
   bytes
 }
 
-// Hands the same bytes to `add` in pieces of at most 64 KB, until it fails.
+// Hands the bytes of to_bytes to `add` in pieces of at most 64 KB, until it fails.
 pub fn Permutation.save<E>(self, add: fn([u8]) fails E) fails E {
   format.write(@destinations, @shortcuts.previous.keys, @spacing(), add)
 }

@@ -172,7 +172,7 @@ pub proof fn ends_with_the_bytes(loader: Loader, bytes: [u8]) {
     and loader.is_complete() == (loader.position() == bytes.size)
 }
 
-pub proof fn save_is_padded(
+pub proof fn save_has_zero_padding(
   loader: Loader,
   destinations: Packed,
   marks: RankedSet,
@@ -182,18 +182,18 @@ pub proof fn save_is_padded(
 
   require are_saveable(destinations, marks), loader.has_read(bytes), loader.is_complete()
 
-  claim loader.is_padded()
+  claim loader.has_zero_padding()
 
   encoding_is_a_save(destinations, marks, spacing)
   reads_header(bytes, destinations, marks, spacing)
   size = destinations.size
   prove word_at(bytes, destinations_end(size) - 1)
     == saved_word(destinations, marks, spacing, destinations_end(size) - 1)
-  saved_table_is_padded(loader.destinations, destinations, packed.width_below(size))
-  saved_row_is_padded(loader.marks, marks.words, size)
+  saved_table_ends_in_zeros(loader.destinations, destinations, packed.width_below(size))
+  saved_row_ends_in_zeros(loader.marks, marks.words, size)
 }
 
-proof fn saved_row_is_padded(loaded: [u64], saved: [u64], bits: Size) {
+proof fn saved_row_ends_in_zeros(loaded: [u64], saved: [u64], bits: Size) {
   require loaded.size <= 1 << 48
   require loaded.size == 0 or loaded[loaded.size - 1] == row_word(saved, bits, loaded.size - 1)
   claim ends_in_zeros(loaded, bits)
@@ -201,7 +201,7 @@ proof fn saved_row_is_padded(loaded: [u64], saved: [u64], bits: Size) {
   masks_twice(saved.get(loaded.size - 1) else 0, (u64(1) << (bits % 64)) - 1)
 }
 
-proof fn saved_table_is_padded(loaded: [u64], saved: Packed, width: Width) {
+proof fn saved_table_ends_in_zeros(loaded: [u64], saved: Packed, width: Width) {
   spec bits = saved.size * width
 
   require loaded.size == bits.ceil_div(64)

@@ -47,13 +47,13 @@ proof fn can_finish_each_save(loader: Loader) {
   claim every saved: Permutation {
     if loader.has_read(saved.saved_bytes()) {
       loader.is_complete() == (loader.position() >= saved.saved_bytes().size)
-        and (not loader.is_complete() or loader.is_padded())
+        and (not loader.is_complete() or loader.has_zero_padding())
     }
   } by {
     marks = saved.shortcuts.previous.keys
     format.encoding_is_intact(saved.destinations, marks, saved.spacing())
     if loader.is_complete() {
-      format.save_is_padded(loader, saved.destinations, marks, saved.spacing())
+      format.save_has_zero_padding(loader, saved.destinations, marks, saved.spacing())
     }
   }
 }

@@ -3,9 +3,6 @@
 
 part of shortcuts
 
-// Each step of a walk waits for memory, so this many gaps are walked side by side.
-const legs_per_batch = 128
-
 // A walk from one shortcut to the next.
 data Leg { at: Size, has_arrived: Bool = false }
 
@@ -77,7 +74,7 @@ fn Shortcuts.link_batch(edit self, next: Packed, starts: [Size], visit: fn(Size)
 }
 
 // Takes a step of each leg in turn until all have arrived, or returns none at a gap of the wrong
-// length.
+// length. Each step waits for memory, so this lets the legs wait together.
 fn Shortcuts.walk_gaps(self, next: Packed, starts: [Size], visit: fn(Size)) -> List<Leg>? {
   proved require @fits(next)
   proved require every start in starts { start < next.size and @holds(start) }
