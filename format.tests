@@ -1,7 +1,9 @@
 import codec
 import random
-import ./model { all_orders, counting, rotation, save_by_hand, shuffled, with_checksum }
+import ./helpers { DiskFailed, pack }
+import ./model { all_orders, save_by_hand, with_checksum }
 import ./permutation { NotAPermutation, Permutation }
+import ./test/lists { counting, rotation, shuffled }
 
 // FORMAT.md's example. Every later release has to load these very bytes.
 const example = "535445545045524d"
@@ -14,8 +16,6 @@ const example = "535445545045524d"
 
 // Where a cycle of 100 has its shortcuts, at spacing 16.
 const seven_marks: List<Int> = [0, 16, 32, 48, 64, 80, 88]
-
-data DiskFailed {}
 
 fn pieces_of(order: Permutation) -> List<List<u8>> {
   var pieces = List<List<u8>>()
@@ -42,9 +42,10 @@ test "a save agrees with one that's written by hand, and is about the size of it
 
 test "a table that's wider than it needs to be saves as a narrow one does" {
   size = each(0, 1, 2, 3, 16, 17, 63, 64, 65, 128, 256, 257, 2048)
-  var rng = random.new(1), wide = Packed.zeros(size, each(packed.width_below(size) + 1, 48))
+  var rng = random.new(1)
   list = shuffled(size, edit rng)
-  for item, position in list { wide.set(item, position) }
+  var wide = pack(list)
+  wide.widen(each(wide.width + 1, 48))
 
   var bytes = List<u8>()
   write(wide, RankedSet.new(size), 5000, piece => bytes.extend(piece))

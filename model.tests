@@ -1,18 +1,5 @@
 // Plain lists that say what the answers should be. Nothing here uses the package.
 
-import random
-
-pub fn counting(size: Int) -> List<Int> { List.filled_by(size, i => i) }
-
-// One cycle through every position.
-pub fn rotation(size: Int) -> List<Int> { List.filled_by(size, i => (i + 1) % size) }
-
-pub fn shuffled(size: Int, edit rng: random.Rng) -> List<Int> {
-  var list = counting(size)
-  rng.shuffle(edit list)
-  list
-}
-
 // Every order of the positions 0..size.
 pub fn all_orders(size: Int) -> List<List<Int>> {
   var orders: List<List<Int>> = [[]]

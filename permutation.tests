@@ -1,5 +1,7 @@
 import random
-import ./model { all_orders, counting, cycles_of, drop_last, rotation, shuffled }
+import ./helpers { DiskFailed }
+import ./model { all_orders, cycles_of, drop_last }
+import ./test/lists { counting, rotation, shuffled }
 
 test "a list is accepted as it was given" {
   list: List<Int> = each([], [0], [1, 0], [2, 0, 1, 4, 3])
@@ -74,14 +76,12 @@ test "from_fn stops asking at a repeated position, but not at one that's out of 
   expect asked == counting(count)
 }
 
-data ReadFailed {}
-
 test "from_fn passes on its source's failure" {
   expect Permutation.from_fn(4, item => if item < 2 {
     item
   } else {
-    fail ReadFailed {}
-  }) fails ReadFailed {}
+    fail DiskFailed {}
+  }) fails DiskFailed {}
 }
 
 // Both lookups agree with the list, and none takes more steps than the spacing.

@@ -1,12 +1,7 @@
 import random
-import ./model { counting, cycles_of, rotation, shuffled }
-
-fn pack(list: [Int]) -> Packed {
-  size = packed.Count(list.size)
-  var next = Packed.zeros(size, packed.width_below(size))
-  for item, position in list { next.set(item, position) }
-  next
-}
+import ./helpers { pack }
+import ./model { cycles_of }
+import ./test/lists { counting, rotation, shuffled }
 
 test "it knows where each landmark leads, and is never ahead when a cycle ends" {
   var rng = random.new(3)

@@ -4,7 +4,9 @@
 // after.
 
 import random
-import ./model { all_orders, counting, cycles_of, rotation, shuffled }
+import ./helpers { pack }
+import ./model { all_orders, cycles_of }
+import ./test/lists { counting, rotation, shuffled }
 
 // The rule at the top of shortcuts.stet, checked on a plain list.
 fn is_legal(shortcuts: Shortcuts, list: [Int]) -> Bool {
@@ -60,12 +62,6 @@ fn build(cycles: [Layout], spacing: Spacing) -> (List<Int>, Packed, Shortcuts) {
   }
 
   (list, pack(list), Shortcuts { spacing, previous })
-}
-
-fn pack(list: [Int]) -> Packed {
-  var next = Packed.zeros(list.size, packed.width_below(list.size))
-  for item, position in list { next.set(item, position) }
-  next
 }
 
 // Tries each `a` in the first cycle with each other `b` in the last.

@@ -2,7 +2,7 @@
 
 import ../permutation { Spacing }
 import ../test/building { make_in_each_way, spacings }
-import ../test/support { Shape }
+import ../test/lists { Shape }
 
 // The last two are on either side of where there are too few shortcuts for a second walk.
 const other_spacings: List<Spacing> = [1, 2, 6, 100, 15_625, 15_626]

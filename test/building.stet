@@ -3,7 +3,8 @@
 import random
 import tasks
 import ../permutation { Count, Permutation, Spacing }
-import ./support { Shape, draw, verify }
+import ./lists { Shape, draw }
+import ./support { verify }
 
 pub const spacings: List<Spacing> = [3, 4, 16]
 

@@ -3,7 +3,8 @@
 import random
 import tasks
 import ../permutation { Permutation, Spacing }
-import ./support { Shape, draw, memory_left, verify }
+import ./lists { Shape, draw }
+import ./support { memory_left, verify }
 
 const spacings: List<Spacing> = [3, 16]
 

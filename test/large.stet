@@ -4,6 +4,7 @@
 import random
 import streams
 import ../permutation { Permutation }
+import ./lists { counting, reversal, rotation, shuffled }
 import ./support { verify }
 
 const size = 1_200_001
@@ -43,9 +44,8 @@ fn swap_and_compare(edit order: Permutation, edit list: [Int], edit rng: random.
   verify(order.memory_bytes() < size * 21 / 8 * 6 / 5, "the memory")
   verify(order.then(order).to_list() == list.map(middle => list[middle]), "then")
 
-  counting = List.filled_by(size, i => i)
   cycles = order.cycles()
-  verify(cycles.flatten().sorted() == counting, "cycles")
+  verify(cycles.flatten().sorted() == counting(size), "cycles")
 
   var outlines = List<(Int, Int)>()
   order.each_cycle((start, length) => outlines.push((start, length)))
@@ -53,15 +53,9 @@ fn swap_and_compare(edit order: Permutation, edit list: [Int], edit rng: random.
 
   var items = copy list
   order.apply(edit items)
-  verify(items == counting, "apply")
+  verify(items == counting(size), "apply")
   order.undo(edit items)
   verify(items == list, "undo")
-}
-
-fn shuffled(count: Size, edit rng: random.Rng) -> List<Int> {
-  var list = List.filled_by(count, i => i)
-  rng.shuffle(edit list)
-  list
 }
 
 // These take well under a second, and would take many minutes if each call copied the table.
@@ -99,7 +93,7 @@ fn hover_around_a_power_of_two(edit rng: random.Rng) {
 // `arranged` is a user's rearranged list, which follows each drop by its answer alone.
 fn drop_every_item(edit rng: random.Rng) {
   var order = Permutation.from_list(shuffled(size, edit rng))
-  var arranged = List.filled_by(size, i => i)
+  var arranged = counting(size)
   order.apply(edit arranged)
   while order.drop() is some(freed) {
     verify(arranged.swap_remove(freed) == order.size(), "the dropped item's position")
@@ -130,8 +124,8 @@ fn main() {
   var rng = random.new(1)
   list = shuffled(size, edit rng)
   exercise(list, edit rng)
-  exercise(List.filled_by(size, i => (i + 1) % size), edit rng)
-  exercise(List.filled_by(size, i => size - 1 - i), edit rng)
+  exercise(rotation(size), edit rng)
+  exercise(reversal(size), edit rng)
   add_many_and_drop_them(edit rng)
   hover_around_a_power_of_two(edit rng)
   drop_every_item(edit rng)

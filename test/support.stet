@@ -1,6 +1,5 @@
 // What the scripts have in common.
 
-import random
 import runtime
 
 pub fn verify(is_true: Bool, what: Str) {
@@ -9,39 +8,4 @@ pub fn verify(is_true: Bool, what: Str) {
 
 pub fn memory_left() -> Int {
   runtime.read(:memory_left) else panic("the script sets a memory limit")
-}
-
-// These differ in how many shortcuts they have, where those are, and the order that they're met in.
-pub type Shape = rotation | reversal | shuffle | most_shortcuts | thinning_out
-
-pub fn draw(shape: Shape, size: Size, spacing: Size, edit rng: random.Rng) -> List<Int> {
-  var mixed = List.filled_by(size, i => i)
-  rng.shuffle(edit mixed)
-  match shape {
-    :rotation => List.filled_by(size, i => (i + mixed[0]) % size)
-    :reversal => List.filled_by(size, i => size - 1 - i)
-    :shuffle => mixed
-    :most_shortcuts => cycles_through(mixed, spacing + 1, size)
-
-    // One cycle that wanders everywhere at first, and leaves each stretch for good at a drawn time.
-    :thinning_out => {
-      ends = List.filled_by(size.ceil_div(2048), _ => rng.below(2 * size))
-      var visits = List<Int>()
-      for time, position in mixed {
-        if time < ends[position / 2048] { visits.push(position) }
-      }
-
-      cycles_through(visits, size, size)
-    }
-  }
-}
-
-// Cuts `visits` into cycles of this length. Any other item stays where it is.
-fn cycles_through(visits: [Int], length: Size, size: Size) -> List<Int> {
-  var list = List.filled_by(size, i => i)
-  for cycle in visits.chunks(length) {
-    for i, item in cycle { list[item] = cycle[(i + 1) % cycle.size] }
-  }
-
-  list
 }
