@@ -334,29 +334,41 @@ test "every small permutation can be dropped from until it's empty" {
   }
 }
 
-type Change = add | drop | trim | swap_last(u8)
-type Changes = List<Change> where it.size <= 64
+type Change = add | drop | trim | swap_last(u8) | swap(Size, Size) | compose | reload
 
-test "adds, drops, trims and swaps agree with a plain list" (changes: Changes, seed: u8) {
+// Makes a change to a permutation and to its plain list.
+fn make(change: Change, edit order: Permutation, edit list: List<Int>) {
+  match change {
+    :add => {
+      expect order.add() == list.size
+      list.push(list.size)
+    }
+    :drop => expect order.drop() == drop_last(edit list)
+    :trim => order.trim()
+    :swap_last(pick) => if list.size > 0 {
+      make(:swap(list.size - 1, Int(pick) % list.size), edit order, edit list)
+    }
+    :swap(a, b) => {
+      order.swap(a, b)
+      list.swap(a, b)
+    }
+    :compose => (order, list) = (order.then(order), list.map(middle => list[middle]))
+    :reload => order = Permutation.from_bytes(order.to_bytes())
+  }
+}
+
+// These work at a permutation's end. None lays its shortcuts afresh, so their effects add up.
+type EndChange = Change where it is :add | :drop | :trim | :swap_last(_)
+type EndChanges = List<EndChange> where it.size <= 64
+
+test "adds, drops, trims and swaps agree with a plain list" (changes: EndChanges, seed: u8) {
   set_time_limit(120s)
   (size, spacing) = ([0, 16, 65][seed % 3], each(1, 3, 16))
   var rng = random.new(seed)
   var list = shuffled(size, edit rng)
   var order = Permutation.from_list(list, spacing)
   for change in changes {
-    match change {
-      :add => {
-        expect order.add() == list.size
-        list.push(list.size)
-      }
-      :drop => expect order.drop() == drop_last(edit list)
-      :trim => order.trim()
-      :swap_last(pick) => if list.size > 0 {
-        order.swap(list.size - 1, Int(pick) % list.size)
-        list.swap(list.size - 1, Int(pick) % list.size)
-      }
-    }
-
+    make(change, edit order, edit list)
     expect_sound(order, list, spacing)
     expect Permutation.from_bytes(order.to_bytes()) == order
   }
@@ -432,36 +444,47 @@ test "kept room makes no difference to composing or rearranging" {
 }
 
 // Works out both reports afresh from the marks in a save. `room` is the largest size since a trim.
+// Its numbers are written out here, and not taken from the code that it checks.
 fn expect_reports(order: Permutation, room: Int) {
+  block_size = 2048
+  block_mark_bytes = block_size / 8
+  block_header_bytes = 40
+  spare_bytes = 2 * 8  // The table and each block have two words besides those that they fill.
+
   bytes = order.to_bytes()
   marks = bytes[..bytes.size - 8].last_items(order.size().ceil_div(64) * 8)
-  counts = marks.chunks(256).map(block => block.sum(byte => byte.count_ones()))
+  counts = marks.chunks(block_mark_bytes).map(block => block.sum(byte => byte.count_ones()))
   width = u64(max(room - 1, 0)).bit_width()
+  number_bytes = (counts + [room]).sum(count => count * width / 64 * 8 + spare_bytes)
   expect order.shortcut_count() == counts.sum()
   expect order.memory_bytes()
-    == (counts + [room]).sum(count => count * width / 64 * 8 + 16) + room.ceil_div(2048) * 296
+    == number_bytes + room.ceil_div(block_size) * (block_mark_bytes + block_header_bytes)
 }
 
-type Event = swaps | adds | drops | trim | compose | reload
+// Many swaps, adds or drops, or else one other change.
+fn draw_run(size: Size, edit rng: random.Rng) -> List<Change> {
+  match rng.below(6) {
+    0 => List.filled_by(min(size, 100), _ => Change.swap(rng.below(size), rng.below(size)))
+    1 => List.filled(rng.below(300), Change.add)
+    2 => List.filled(rng.below(300), Change.drop)
+    3 => [:trim]
+    4 => [:compose]
+    else => [:reload]
+  }
+}
 
 test "the reported memory and number of shortcuts are right after a drawn history" {
   set_time_limit(120s)
   spacing = each(1, 3, 16)
   var rng = random.new(u64(spacing)), room = each(0, 2040, 4100)
-  var order = Permutation.from_list(shuffled(room, edit rng), spacing)
+  var list = shuffled(room, edit rng)
+  var order = Permutation.from_list(list, spacing)
   for _ in 0..30 {
-    event = Event.all[rng.below(Event.all.size)]
-    size = order.size()
-    match event {
-      :swaps => for _ in 0..min(size, 100) { order.swap(rng.below(size), rng.below(size)) }
-      :adds => for _ in 0..rng.below(300) { order.add() }
-      :drops => for _ in 0..rng.below(300) { order.drop() }
-      :trim => order.trim()
-      :compose => order = order.then(order)
-      :reload => order = Permutation.from_bytes(order.to_bytes())
+    for change in draw_run(list.size, edit rng) {
+      make(change, edit order, edit list)
+      room = if change is :trim | :compose | :reload { list.size } else { max(room, list.size) }
     }
 
-    room = if event is :swaps | :adds | :drops { max(room, order.size()) } else { order.size() }
     expect_reports(order, room)
   }
 }
