@@ -59,7 +59,7 @@ test "inserts and removals agree with a plain list, at every width" (seed: u8) {
   expect numbers.words.size == 2 and numbers.memory_bytes(numbers.size) == 16
 }
 
-test "pushed numbers keep their values, from any width to any wider one" {
+test "added numbers keep their values, from any width to any wider one" {
   width = each(0..=48)
   var rng = random.new(1), numbers = Packed.zeros(0, width)
   model = List<Size>.filled_by(70, _ => rng.below(1 << width))

@@ -110,14 +110,14 @@ test "every small permutation can be looked up both ways, at every spacing" {
   }
 }
 
-test "so can one cycle, whatever is left over after its last full gap" {
+test "one cycle can be looked up both ways, whatever is left over after its last full gap" {
   spacing = each(1..=17)
   for size in 0..=4 * spacing {
     expect_fresh(Permutation.from_list(rotation(size), spacing), rotation(size), spacing)
   }
 }
 
-test "so can a shuffle that has several blocks of shortcuts" {
+test "a shuffle that has several blocks of shortcuts can be looked up both ways" {
   spacing = each(1, 2, 16, 101)
   var rng = random.new(1)
   list = shuffled(4097, edit rng)
@@ -243,7 +243,7 @@ test "a swap reads a few gaps, however long its cycles are" {
   for _ in 0..20 { swap_cheaply(edit order, rng.below(3000), rng.below(3000)) }
 }
 
-test "so does each kind of split and join, however much else there is" {
+test "each kind of split and join reads a few gaps, however much else there is" {
   spacing = each(4, 16)
 
   // There are two cycles of one, two short ones, one of a single gap and two long ones.
@@ -298,7 +298,7 @@ test "dropping an item that went to the last position moves no other" {
   expect order.to_list() == [1, 0, 3, 4, 2]
 }
 
-test "after two drops it rearranges a shorter list, and an earlier copy is as it was" {
+test "a permutation rearranges a shorter list after two drops, and an earlier copy is as it was" {
   var order = Permutation.from_list([3, 6, 0, 5, 1, 2, 4])
   earlier = order
   expect order.drop() == 4
@@ -374,7 +374,7 @@ test "adds, drops, trims and swaps agree with a plain list" (changes: EndChanges
   }
 }
 
-test "it grows through several blocks of shortcuts, shrinks to nothing and grows again" {
+test "a permutation grows through several blocks of shortcuts, shrinks to nothing and grows again" {
   set_time_limit(120s)
   (spacing, keeps_room) = each((1, false), (3, false), (16, false), (3, true))
   var rng = random.new(7), order = Permutation.identity(0, spacing), list = List<Int>()
@@ -560,7 +560,7 @@ test "cycles are listed from their lowest positions" {
   expect order.cycle_from(4) == [4, 0, 3]
 }
 
-test "every small permutation lists each position once" {
+test "every small permutation's cycles list each position once" {
   for list in all_orders(each(0..=6)) {
     order = Permutation.from_list(list, 2)
     expect order.cycles() == cycles_of(list)

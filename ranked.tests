@@ -1,4 +1,4 @@
-test "it agrees with a list of Bools" (picks: List<u8>) {
+test "a RankedSet agrees with a list of Bools" (picks: List<u8>) {
   limit = each(1, 63, 64, 65, 192, 200)
   var set = RankedSet.new(limit), model = List.filled(limit, false)
   for pick in picks {

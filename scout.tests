@@ -3,7 +3,7 @@ import ./helpers { pack }
 import ./model { cycles_of }
 import ./test/lists { counting, rotation, shuffled }
 
-test "it knows where each landmark leads, and is never ahead when a cycle ends" {
+test "a scout knows where each landmark leads, and is never ahead when a cycle ends" {
   var rng = random.new(3)
   list = each(
     shuffled(10_001, edit rng),

@@ -1,7 +1,4 @@
-// A swap only looks at the cycles of its two entries, and doesn't care how their positions are
-// numbered. So these tests try every swap on every legal layout of one or two cycles up to some
-// length, including those that only a long series of swaps would reach, and expect a legal one
-// after.
+// Checks mending, restoring and building, in that order, against the rule for where shortcuts go.
 
 import random
 import ./helpers { pack }
@@ -48,7 +45,7 @@ fn layouts(spacing: Int, max_gaps: Int) -> List<Layout> {
 }
 
 // Numbers the cycles one after another, each with a shortcut at its start if it has any.
-fn build(cycles: [Layout], spacing: Spacing) -> (List<Int>, Packed, Shortcuts) {
+fn lay_out(cycles: [Layout], spacing: Spacing) -> (List<Int>, Packed, Shortcuts) {
   size = Count(cycles.sum(cycle => cycle.length))
   var list = List<Int>(), previous = SparseMap.new(size)
   for cycle in cycles {
@@ -66,7 +63,7 @@ fn build(cycles: [Layout], spacing: Spacing) -> (List<Int>, Packed, Shortcuts) {
 
 // Tries each `a` in the first cycle with each other `b` in the last.
 fn expect_swaps_stay_legal(cycles: [Layout], spacing: Spacing) {
-  (list, next, shortcuts) = build(cycles, spacing)
+  (list, next, shortcuts) = lay_out(cycles, spacing)
   expect is_legal(shortcuts, list)
   for a in 0..cycles[0].length {
     for b in list.size - cycles[cycles.size - 1].length..list.size {
@@ -79,6 +76,9 @@ fn expect_swaps_stay_legal(cycles: [Layout], spacing: Spacing) {
   }
 }
 
+// Mending. A swap only looks at the cycles of its two entries, and doesn't care how their positions
+// are numbered. So these tests try every swap on every legal layout of one or two cycles up to some
+// length, including those that only a long series of swaps would reach.
 test "every split of a cycle with up to four gaps leaves a legal layout" {
   set_time_limit(120s)
   spacing = each(1..=6)
@@ -115,9 +115,9 @@ test "joins leave a legal layout at the default spacing, and an odd one beside i
   }
 }
 
-test "the check refuses a gap that's too long or too short, and a shortcut on a short cycle" {
+test "is_legal refuses a gap that's too long or too short, and a shortcut on a short cycle" {
   gaps: List<Int> = each([5, 4], [4, 1], [3])
-  (list, _, shortcuts) = build([Layout { length: gaps.sum(), gaps }], 4)
+  (list, _, shortcuts) = lay_out([Layout { length: gaps.sum(), gaps }], 4)
   expect not is_legal(shortcuts, list)
 }
 
@@ -142,7 +142,7 @@ test "every set of marks on one or two short cycles is restored just if it's leg
   set_time_limit(120s)
   spacing = each(1..=10)
   lengths: List<Int> = each([9], [1, 8], [2, 7], [3, 6], [4, 5])
-  (list, next, _) = build(lengths.map(length => Layout { length, gaps: [] }), spacing)
+  (list, next, _) = lay_out(lengths.map(length => Layout { length, gaps: [] }), spacing)
   for code in 0..1 << 9 {
     var marks = RankedSet.new(9)
     for position in 0..9 {
@@ -156,11 +156,11 @@ test "every set of marks on one or two short cycles is restored just if it's leg
   }
 }
 
-test "one wrong gap is found at each edge of a batch" {
+test "restoring finds one wrong gap at each edge of a batch" {
   var gaps = List.filled(2 * legs_per_batch + 1, 4)
   gap = each(1, 2, 5)
   gaps[each(0, legs_per_batch - 1, legs_per_batch, 2 * legs_per_batch)] = gap
-  (_, next, laid) = build([Layout { length: gaps.sum(), gaps }], 4)
+  (_, next, laid) = lay_out([Layout { length: gaps.sum(), gaps }], 4)
   restored = Shortcuts.restore(next, 4, laid.previous.keys)
   expect (restored is not none) == (gap == 2)
   if restored is some(shortcuts) { expect shortcuts.links() == laid.links() }
@@ -170,7 +170,7 @@ fn restores_cheaply(spacing: Spacing) -> Bool {
   tested claim Packed.get.calls.size <= 19 + 50
 
   (_, next, laid) =
-    build([Layout { length: 19, gaps: [] }, Layout { length: 50, gaps: [20, 10, 20] }], 20)
+    lay_out([Layout { length: 19, gaps: [] }, Layout { length: 50, gaps: [20, 10, 20] }], 20)
   Shortcuts.restore(next, spacing, laid.previous.keys) is not none
 }
 
@@ -190,17 +190,17 @@ fn expect_same_each_way(list: [Int], spacing: Spacing) {
   }
 }
 
-test "marking and linking agrees with laying, on every small permutation" {
+test "building and mending lay the same shortcuts on every small permutation" {
   spacing = each(1..=6)
   for list in all_orders(each(0..=5)) { expect_same_each_way(list, spacing) }
 }
 
-test "so it does on one cycle, whatever is left over after its last full gap" {
+test "building and mending lay the same shortcuts on one cycle, however short its last gap is" {
   spacing = each(1..=17)
   for size in 0..=4 * spacing { expect_same_each_way(rotation(size), spacing) }
 }
 
-test "so it does on a shuffle that has several blocks of shortcuts" {
+test "building and mending lay the same shortcuts on a shuffle that fills several blocks" {
   var rng = random.new(1)
   expect_same_each_way(shuffled(4097, edit rng), each(1, 3, 16, 101, Size.largest()))
 }

@@ -5,7 +5,7 @@ const edge_keys: List<Size> = [0, 1, 63, 64, 2047, 2048, 2049, 4095, 4096, limit
 
 type Step = put(u8, u16) | remove(u8)
 
-test "it agrees with a Map" (steps: List<Step>) {
+test "a SparseMap agrees with a Map" (steps: List<Step>) {
   var map = SparseMap.new(limit), model = Map<Size, Size>()
   for step in steps {
     match step {
