@@ -1,15 +1,14 @@
 // Drops items where there's no memory for a second table.
 
 import random
-import tasks
 import ../permutation { Permutation, Spacing }
 import ./lists { Shape, draw }
-import ./support { memory_left, verify }
+import ./support { memory_left, verify, with_limit }
 
 const spacings: List<Spacing> = [3, 16]
 
-// The runtime only says what memory is left if there's a limit.
-const roomy = tasks.Limits { memory: 1 << 28 }
+// A limit that's only there for memory_left's sake.
+const roomy = 1 << 28
 
 fn drop_a_whole_cycle() {
   var order = Permutation.from_fn(8_000_000, item => (item + 1) % 8_000_000)
@@ -75,11 +74,11 @@ fn drop_through_a_drawn_history(shape: Shape, spacing: Spacing) {
 fn main() {
   for spacing in spacings {
     for shape in Shape.all {
-      tasks.isolated(roomy, f: () => drop_through_a_drawn_history(shape, spacing))
+      with_limit(roomy, () => drop_through_a_drawn_history(shape, spacing))
     }
   }
 
-  tasks.isolated(tasks.Limits { memory: 30_000_000 }, f: () => drop_a_whole_cycle())
-  tasks.isolated(tasks.Limits { memory: 36_000_000 }, f: () => { _ = widen_and_drop() })
-  tasks.isolated(roomy, f: () => get_the_room_back())
+  with_limit(30_000_000, () => drop_a_whole_cycle())
+  with_limit(36_000_000, () => { _ = widen_and_drop() })
+  with_limit(roomy, () => get_the_room_back())
 }
