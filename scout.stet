@@ -114,6 +114,8 @@ fn walk_legs(next: Packed, edit legs: [Size]) {
   while count > 0 {
     invariant steps >= 0 and 0 <= count <= legs.size and every end in legs { end < next.size }
     invariant every j in 0..count { is_under_way(next, starts, legs, unfinished[j], steps) }
+
+    // The unfinished legs stay in order, so none is listed twice and takes two steps in a turn.
     invariant every j in 0..count {
       every k in 0..j { unfinished[k] < unfinished[j] }
     }
@@ -123,7 +125,6 @@ fn walk_legs(next: Packed, edit legs: [Size]) {
     var kept = 0
     for i in 0..count {
       invariant 0 <= kept <= i and every end in legs { end < next.size }
-      invariant every j in 0..kept { is_under_way(next, starts, legs, unfinished[j], steps + 1) }
       invariant every j in i..count { is_under_way(next, starts, legs, unfinished[j], steps) }
       invariant every j in 0..count {
         every k in 0..j {

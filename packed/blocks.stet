@@ -57,7 +57,6 @@ inline fn open_gap(edit words: [u64], start: Size, width: Width) {
   }
 
   shift_up(edit words[start / 64..], start % 64, width)
-  proof bits_of_tail(old words, start / 64)
 }
 
 // Drops the `width` bits at `start`.
@@ -69,7 +68,6 @@ inline fn close_gap(edit words: [u64], start: Size, width: Width) {
   }
 
   shift_down(edit words[start / 64..], start % 64, width)
-  proof bits_of_tail(old words, start / 64)
 }
 
 // Moves all but the lowest `kept` bits up by `width`, over the top ones.
@@ -102,21 +100,10 @@ fn shift_down(edit words: [u64], kept: Offset, width: Width) {
   }
 
   first = words[0]
-  for i in 1..words.size {
-    invariant every j in 0..i - 1 {
-      words[j] == lowered((old words)[j], (old words)[j + 1], width)
-    }
-
-    words[i - 1] = lowered(words[i - 1], words[i], width)
-  }
+  for i in 1..words.size { words[i - 1] = lowered(words[i - 1], words[i], width) }
 
   words[words.size - 1] >>= width
   words[0] = spliced(first, words[0], kept)
-  prove every bit in kept..words.size * 64 - 64 {
-    is_set(words, bit) == is_set(old words, bit + width)
-  } by {
-    bit_of_lowered((old words)[bit / 64], (old words)[bit / 64 + 1], width, bit % 64)
-  }
 }
 
 // The higher of two words, once both have moved up by `width` bits.

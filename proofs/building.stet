@@ -160,8 +160,6 @@ proof fn starts_lap(lap: Lap, plan: Plan) {
   require cycle_of(lap.next, lap.start) == lap.start, plan.lists_its_gaps(lap.next, lap.spacing)
   require has_marks_below(plan.marks, lap.next, lap.spacing, lap.start)
   claim lap.is_planned_to(plan, 0)
-
-  mapping.lap_covers_cycle(lap.next, lap.start)
 }
 
 proof fn plans_gap(lap: Lap, plan: Plan, was: Plan, steps: Int) {
@@ -174,18 +172,9 @@ proof fn plans_gap(lap: Lap, plan: Plan, was: Plan, steps: Int) {
 
   claim lap.is_planned_to(plan, steps + gap)
 
-  unfold lap.is_planned_to(was, steps)
   finds_next_mark(steps, lap.length(), lap.spacing)
   mapping.next_step(next, start, steps)
   mapping.walks_add(next, start, steps, gap)
-  prove every position in 0..next.size {
-    if cycle_of(next, position) == start
-        and steps <= distance(next, start, position) < steps + gap {
-      is_marked(next, lap.spacing, position) == (position == walk(next, start, steps))
-    }
-  } by {
-    mapping.reaches_whole_cycle(next, start, position)
-  }
 
   prove mark_after(next, lap.spacing, walk(next, start, steps)) == walk(next, start, steps + gap)
   prove plan.lists_its_gaps(next, lap.spacing)
@@ -196,7 +185,6 @@ proof fn ends_lap(lap: Lap, plan: Plan, steps: Int) {
   claim has_marks_below(plan.marks, lap.next, lap.spacing, lap.start + 1)
   claim plan.lists_its_gaps(lap.next, lap.spacing)
 
-  unfold lap.is_planned_to(plan, steps)
   mapping.lap_covers_cycle(lap.next, lap.start)
 }
 

@@ -87,8 +87,6 @@ proof fn is_legal_at(layout: Shortcuts, next: Packed, position: Int) {
       and layout.owner(next, position) == position
       and reach <= layout.spacing <= 2 * reach
   }
-
-  unfold layout.is_legal(next)
 }
 
 // Every position is in some shortcut's gap, or on a short cycle.

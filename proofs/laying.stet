@@ -79,7 +79,6 @@ proof fn finds_none_ahead(
   require run.is_at(layout, steps, last, gap), steps < ahead <= run.lap()
   claim run.found.holds(run.start) or not layout.holds(run.at(ahead))
 
-  unfold run.is_at(layout, steps, last, gap)
   mapping.walk_comes_back(run.next, run.start)
   if ahead < run.lap() { mapping.next_step(run.next, run.start, ahead) }
 }
@@ -307,8 +306,6 @@ proof fn move_keeps_gap(
       } by {
         gaps_are_apart(was, next, other, i, earlier, half)
       }
-
-      keeps_gap(layout, next, was, next, other)
     }
   }
 }
@@ -332,6 +329,5 @@ proof fn lengthens_gap(
 
   reach = layout.reach(next, middle)
   reaches_stop(layout, next, middle)
-  mapping.walks_add(next, earlier, half, reach)
   if reach > rest { mapping.walks_add(next, earlier, was.spacing, reach - rest) }
 }

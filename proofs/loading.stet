@@ -152,7 +152,6 @@ proof fn has_first_words(
 
   if count > 0 {
     has_first_words(bytes, destinations, marks, spacing, count - 1)
-    word_has_its_bytes(bytes, count - 1)
   }
 }
 

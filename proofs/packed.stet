@@ -81,16 +81,4 @@ proof fn bit_of_raised(low: u64, high: u64, width: Width, k: Offset) {
     == if k < width { has_bit(low, k + 64 - width) } else { has_bit(high, k - width) }
 }
 
-proof fn bit_of_lowered(low: u64, high: u64, width: Width, k: Offset) {
-  claim has_bit(lowered(low, high, width), k)
-    == if k + width < 64 { has_bit(low, k + width) } else { has_bit(high, k + width - 64) }
-}
-
-proof fn bits_of_tail(words: [u64], first: Int) {
-  require 0 <= first <= words.size
-  claim every bit in first * 64..words.size * 64 {
-    is_set(words, bit) == is_set(words[first..], bit - first * 64)
-  }
-}
-
 proof fn flips_back(a: u64, b: u64) { claim (a ^ (a ^ b)) == b }

@@ -26,15 +26,7 @@ proof fn lap_is_a_cycle(order: Permutation, start: Int, lap: [Int]) {
     lap.count_of(position) == Int(cycle_of(next, position) == start)
   } by {
     if cycle_of(next, position) == start { mapping.reaches_whole_cycle(next, start, position) }
-    counts_only_place(lap, position, distance(next, start, position))
   }
-}
-
-proof fn counts_only_place(list: [Int], item: Int, place: Int) {
-  require every i, other in list { other != item or i == place }
-  claim list.count_of(item) == Int(0 <= place < list.size and list[place] == item)
-
-  if list.size > 0 { counts_only_place(list[..list.size - 1], item, place) }
 }
 
 proof fn saves_are_intact() {

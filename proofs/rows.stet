@@ -117,7 +117,6 @@ pub proof fn same_rows_are_same_numbers(a: Packed, b: Packed, width: Width) {
   }
 
   claim every index in 0..a.size { a.at(index) == b.at(index) } by {
-    prove index * width + width <= a.size * width
     prove every k in 0..64 { has_bit(u64(a.at(index)), k) == has_bit(u64(b.at(index)), k) } by {
       bit = index * width + k
       bit_of_row(a, width, index, k)

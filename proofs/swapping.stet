@@ -77,9 +77,7 @@ proof fn keeps_other_gap(layout: Shortcuts, next: Packed, was: Packed, a: Int, b
   }
 
   // Neither entry is in this gap, so a walk along it goes where it did.
-  prove every steps in 1..gap + 1 { walk(next, start, steps) == walk(was, start, steps) } by {
-    walks_agree(next, was, a, b, start, steps)
-  }
+  prove every steps in 1..gap + 1 { walk(next, start, steps) == walk(was, start, steps) }
 
   keeps_gap(layout, next, layout, was, start)
 }

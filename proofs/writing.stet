@@ -42,9 +42,6 @@ proof fn checksum_goes_on(bytes: [u8], from: Int, to: Int) {
   require 0 <= from < to, to * 8 <= bytes.size
   claim crc.crc32_of(checksum_before(bytes, from), bytes[from * 8..to * 8])
     == checksum_before(bytes, to)
-
-  crc.crc32_of_concatenation(0, bytes[..from * 8], bytes[from * 8..to * 8])
-  prove bytes[..from * 8] + bytes[from * 8..to * 8] == bytes[..to * 8]
 }
 
 // A table that has the format's width is saved, and loaded, a word at a time.

@@ -57,7 +57,6 @@ fn plan_each_cycle(next: Packed, spacing: Spacing, lists_gaps: Bool) -> Plan {
   proof mapping.cycles_start_lowest(next)
   for start in 0..next.size {
     invariant tour.is_for(next) and tour.has_cycles_below(next, start)
-    invariant plan.lists_its_gaps(next, spacing)
 
     // Just the cycles that the tour has been around are marked.
     invariant has_marks_below(plan.marks, next, spacing, start)
@@ -136,9 +135,7 @@ fn Shortcuts.link_listed(edit self, next: Packed, gaps: [Gap]) {
   claim @is_placed_like(old self)
   claim every gap in gaps { @previous.at(gap.end) == gap.start }
 
-  for i, gap in gaps {
-    invariant every j in 0..i { @previous.at(gaps[j].end) == gaps[j].start }
-
+  for gap in gaps {
     proof reaches_stop(old self, next, gap.start)
     proof stops_are_apart(old self, next, gap.start)
     @previous.put(gap.end, gap.start)

@@ -94,7 +94,6 @@ fn Shortcuts.walk_gaps(self, next: Packed, starts: [Size], visit: fn(Size)) -> L
     invariant steps == 0 or not legs.all(leg => leg.has_arrived)
 
     for i, start in starts {
-      invariant legs.size == starts.size
       invariant every j in 0..i { @has_walked(next, starts[j], legs[j], steps + 1) }
 
       proof takes_step(self, next, start, legs[i], steps)

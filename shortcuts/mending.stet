@@ -60,7 +60,6 @@ fn Shortcuts.lay(edit self, next: Packed, start: Size) {
 
   spec run = Run { found: self, next, start }
   spec var steps = 0
-  proof mapping.lap_covers_cycle(next, start)
 
   // `earlier` and `last` are the latest two shortcuts, and `at` is `gap` steps past `last`.
   var at = start, earlier = start, last = start, gap = 0
@@ -73,7 +72,6 @@ fn Shortcuts.lay(edit self, next: Packed, start: Size) {
 
     spec was = self
     proof mapping.next_step(next, start, steps)
-    proof finds_none_ahead(run, self, steps, last, gap, steps + 1)
     at = next.get(at)
     gap += 1
     if at == start { break }
