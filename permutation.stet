@@ -11,8 +11,8 @@ import ./mapping { cycle_length, cycle_of, distance, is_one_to_one, walk }
 import ./packed { Packed }
 import ./ranked { RankedSet }
 import ./scout { Scout }
-import ./shortcuts { Shortcuts }
 import ./scratch { set_with_room }
+import ./shortcuts { Shortcuts }
 import ./sparse { SparseMap }
 import ./tour { Tour }
 

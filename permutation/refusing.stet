@@ -14,8 +14,8 @@ NotAPermutation is Shown {
   }
 }
 
-// Is given each item's destination in turn, and refuses them unless they have each position below
-// `size` exactly once. A stray is a destination that's out of that range.
+// A checklist takes each item's destination in turn, and refuses them unless they have each
+// position below `size` exactly once. A stray is a destination that's out of that range.
 type Checklist {
   size: Count,
   seen: BitSet,

@@ -76,11 +76,12 @@ fn Plan.add_cycle(edit self, next: Packed, spacing: Spacing, start: Size, edit t
   claim tour.is_for(next) and tour.has_added_cycle(old tour, next, start)
   claim has_marks_below(@marks, next, spacing, start + 1) and @lists_its_gaps(next, spacing)
 
+  spec lap = Lap { next, spacing, start }
+  proof starts_lap(lap, self)
+
   // The latest full gap is from `earlier` to `last`, which is `last_steps` around the cycle. It's
   // held back until the next is found, since a short last gap would move its end.
-  spec lap = Lap { next, spacing, start }
   var earlier = start, last = start, last_steps = 0
-  proof starts_lap(lap, self)
   length = tour.go_around(next, start, (steps, position) => {
     invariant last_steps == last_full_gap_end(steps, spacing)
     invariant last == walk(next, start, last_steps)
